@@ -1,0 +1,83 @@
+// What one use of a sheet costs. All of it is worked out in whole numbers of small units, so the
+// claims hold for the very numbers that the page uses, rounding included.
+
+// Costs and expected uses are counted in millionths.
+pub const million = 1_000_000
+
+// A loss rate is the number of sheets in a thousand that vanish on each trip.
+pub const total_loss = 1000
+pub type Loss = Int where 0 <= it <= total_loss
+
+pub type Price = Int where 1 <= it <= 99_999   // In cents.
+pub type Weight = Int where 1 <= it <= 20_000  // In thousandths of a pound.
+pub type Washes = Int where 1 <= it <= 999
+
+// In thousandths of a dollar for each pound. It can't be zero, so laundering is never left out.
+pub type Rate = Int where 1 <= it <= 20_000
+pub data Tariff { washing: Rate, drying: Rate }
+
+pub type Uses = Int where million <= it <= 999 * million
+pub type Cost = Int where 1 <= it <= 2000 * million
+
+// A sheet always makes its next trip. If it comes back, it has the life of a sheet with one wash
+// fewer in it.
+spec fn uses_left(washes: Int, loss: Loss) -> Int {
+  if washes <= 1 { return million }
+  million + uses_left(washes - 1, loss) * (total_loss - loss) / total_loss
+}
+
+// Returns how many trips a sheet makes on average before it wears out or vanishes.
+pub fn expected_uses(washes: Washes, loss: Loss) -> Uses {
+  claim result == uses_left(washes, loss)
+  claim result <= washes * million
+  claim if loss == 0 { result == washes * million }
+
+  var uses = million
+  for counted in 1..washes {
+    invariant uses == uses_left(counted, loss) and million <= uses <= counted * million
+    invariant if loss == 0 { uses == counted * million }
+
+    uses = million + uses * (total_loss - loss) / total_loss
+  }
+
+  uses
+}
+
+// Returns the price of a sheet, spread over its uses.
+pub fn purchase_cost(price: Price, uses: Uses) -> Int { price * (million / 100) * million / uses }
+
+pub fn laundering_cost(weight: Weight, tariff: Tariff) -> Int {
+  weight * (tariff.washing + tariff.drying)
+}
+
+// The figures of a sheet that its cost depends on.
+pub data Cloth { price: Price, weight: Weight, washes: Washes }
+
+pub fn Cloth.cost_per_use(self, tariff: Tariff, loss: Loss) -> Cost {
+  spec laundering = @weight * tariff.washing + @weight * tariff.drying
+  claim result == @price * 10_000 * million / uses_left(@washes, loss) + laundering
+
+  // However long a sheet lasts, a use costs more than washing and drying it, and those aren't free.
+  claim result > laundering > 0
+
+  purchase_cost(@price, expected_uses(@washes, loss)) + laundering_cost(@weight, tariff)
+}
+
+proof fn losses_shorten_life(washes: Int, low: Loss, high: Loss) {
+  require low <= high
+  claim million <= uses_left(washes, high) <= uses_left(washes, low)
+
+  if washes > 1 { losses_shorten_life(washes - 1, low, high) }
+}
+
+pub proof fn losses_never_make_a_sheet_cheaper(
+  cloth: Cloth,
+  tariff: Tariff,
+  low: Loss,
+  high: Loss,
+) {
+  require low <= high
+  claim cloth.cost_per_use(tariff, low) <= cloth.cost_per_use(tariff, high)
+
+  losses_shorten_life(cloth.washes, low, high)
+}
