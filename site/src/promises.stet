@@ -1,0 +1,63 @@
+// The promises about the ranking that compare two sheets or two rankings. Nothing here runs.
+import ./cost { Loss, million }
+import ./ranking { Comparison, Priorities, lowest }
+import ./sheet { Sheet }
+
+// Whether two sheets differ only in things that are weighted at zero.
+spec fn are_alike(a: Sheet, b: Sheet, priorities: Priorities) -> Bool {
+  a.has_gap() == b.has_gap()
+    and (priorities.cost == 0 or (a.price, a.weight, a.washes) == (b.price, b.weight, b.washes))
+    and (priorities.feel == 0 or a.feel == b.feel)
+    and (priorities.ironing == 0 or a.ironing == b.ironing)
+}
+
+// With cost weighted at zero, the tariff and the loss rate may differ too.
+pub proof fn zero_weight_has_no_effect(a: Comparison, a_loss: Loss, b: Comparison, b_loss: Loss) {
+  require a.priorities == b.priorities and a.sheets.size == b.sheets.size
+  require every at, sheet in a.sheets { are_alike(sheet, b.sheets[at], a.priorities) }
+  require a.priorities.cost == 0 or (a.tariff == b.tariff and a_loss == b_loss)
+  claim a.scores(a_loss) == b.scores(b_loss)
+  claim a.places(a_loss) == b.places(b_loss)
+}
+
+proof fn a_larger_divisor_gives_less(amount: Int, small: Int, large: Int) {
+  require amount >= 0 and 0 < small <= large
+  claim amount / large <= amount / small
+}
+
+// Nobody is told to buy a sheet ahead of one that's as cheap to use, and is marked as well.
+pub proof fn a_worse_sheet_never_scores_more(
+  comparison: Comparison,
+  loss: Loss,
+  better: Size,
+  worse: Size,
+) {
+  spec sheets = comparison.sheets
+  spec costs = comparison.costs(loss)
+  spec scores = comparison.scores(loss)
+
+  require better < sheets.size and worse < sheets.size
+  require costs[better] is some(low) and costs[worse] is some(high) and low <= high
+  require sheets[better].figures() is some(a)
+    and sheets[worse].figures() is some(b)
+    and a.feel >= b.feel
+    and a.ironing >= b.ironing
+
+  claim scores[better] is some(own)
+    and scores[worse] is some(rival)
+    and own.total() >= rival.total()
+
+  spec full_marks = comparison.priorities.cost * million * (lowest(costs) else 0)
+  a_larger_divisor_gives_less(full_marks, costs[better] else 0, costs[worse] else 0)
+}
+
+pub proof fn an_incomplete_sheet_changes_no_other_score(
+  a: Comparison,
+  b: Comparison,
+  added: Sheet,
+  loss: Loss,
+) {
+  require a.priorities == b.priorities and a.tariff == b.tariff
+  require added.has_gap() and b.sheets == a.sheets + [added]
+  claim every at in 0..a.sheets.size { b.scores(loss)[at] == a.scores(loss)[at] }
+}

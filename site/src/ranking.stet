@@ -1,0 +1,72 @@
+// Scores the sheets, and puts them in order. The promises that span several calls are in
+// promises.stet.
+import ./cost { Cost, Loss, Tariff, million }
+import ./sheet { Sheet, top_mark }
+
+// The weights are called priorities here, to keep them apart from what a sheet weighs.
+pub const top_priority = 10
+pub type Priority = Int where 0 <= it <= top_priority
+pub data Priorities { cost: Priority, feel: Priority, ironing: Priority }
+
+pub fn Priorities.total(self) -> Int { @cost + @feel + @ironing }
+
+// A sheet can earn up to a million points for each step of a priority.
+pub type Points = Int where 0 <= it <= top_priority * million
+pub data Score { cost: Points, feel: Points, ironing: Points }
+
+pub fn Score.total(self) -> Int { @cost + @feel + @ironing }
+
+pub data Comparison { sheets: List<Sheet>, tariff: Tariff, priorities: Priorities }
+
+// Returns each sheet's cost per use, or none for one that's incomplete.
+pub fn Comparison.costs(self, loss: Loss) -> List<Cost?> {
+  @sheets.map(sheet => sheet.figures()?.cloth.cost_per_use(@tariff, loss))
+}
+
+pub fn lowest(costs: [Cost?]) -> Cost? {
+  claim if result is not none { costs.has(result) }
+  claim every entry in costs {
+    if entry is some(cost) { result is some(least) and least <= cost }
+  }
+
+  costs.filter_map(cost => cost).min()
+}
+
+// Cost is scored as it is in a tender: the cheapest sheet gets full marks, and one that costs twice
+// as much gets half.
+fn score(sheet: Sheet, cost: Cost?, cheapest: Cost?, priorities: Priorities) -> Score? {
+  figures = try sheet.figures()
+  Score {
+    cost: priorities.cost * million * (try cheapest) / (try cost),
+    feel: priorities.feel * million * figures.feel / top_mark,
+    ironing: priorities.ironing * million * figures.ironing / top_mark,
+  }
+}
+
+// Returns each sheet's score, or none for one that's incomplete.
+pub fn Comparison.scores(self, loss: Loss) -> List<Score?> {
+  claim result.size == @sheets.size
+  claim every at, sheet in @sheets { (result[at] is none) == sheet.has_gap() }
+
+  costs = @costs(loss)
+  cheapest = lowest(costs)
+  List.filled_by(@sheets.size, at => score(@sheets[at], costs[at], cheapest, @priorities))
+}
+
+pub fn beats(rival: Score?, own: Score) -> Bool {
+  rival is some(score) and score.total() > own.total()
+}
+
+// Returns each sheet's place, counted from 1. Equal scores share a place, since any way to break
+// the tie would let in something that's weighted at zero.
+pub fn Comparison.places(self, loss: Loss) -> List<Int?> {
+  spec earned = @scores(loss)
+  claim result.size == @sheets.size
+  claim every at, sheet in @sheets { (result[at] is none) == sheet.has_gap() }
+  claim every at, place in result {
+    (place == 1) == (earned[at] is some(own) and every rival in earned { not beats(rival, own) })
+  }
+
+  scores = @scores(loss)
+  scores.map(score => score.map(own => 1 + scores.count(rival => beats(rival, own))))
+}

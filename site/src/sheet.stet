@@ -1,0 +1,36 @@
+// A candidate as its owner has entered it, which may have gaps.
+import ./cost { Cloth, Price, Washes, Weight }
+
+pub const top_mark = 10
+pub type Mark = Int where 1 <= it <= top_mark
+
+// Laundries tell their linen apart by a colored thread in the hem, and so does this page.
+pub type Thread = indigo | madder | moss | ochre | plum | teal
+
+pub data Sheet {
+  key thread: Thread,
+  name: Text = "",
+  price: Price? = none,
+  weight: Weight? = none,
+  washes: Washes? = none,
+  feel: Mark? = none,
+  ironing: Mark? = none,
+}
+
+// A full set of figures, which is the only thing that can be scored.
+pub data Figures { cloth: Cloth, feel: Mark, ironing: Mark }
+
+pub spec fn Sheet.has_gap(self) -> Bool {
+  @price is none or @weight is none or @washes is none or @feel is none or @ironing is none
+}
+
+pub fn Sheet.figures(self) -> Figures? {
+  claim (result is none) == @has_gap()
+  claim if result is some(Figures { cloth, feel, ironing }) {
+    (@price == cloth.price and @weight == cloth.weight and @washes == cloth.washes)
+      and (@feel == feel and @ironing == ironing)
+  }
+
+  cloth = Cloth { price: try @price, weight: try @weight, washes: try @washes }
+  Figures { cloth, feel: try @feel, ironing: try @ironing }
+}
