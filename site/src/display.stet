@@ -1,0 +1,38 @@
+// How numbers are written on the page.
+import ./cost { Loss, million }
+import ./ranking { Priorities }
+
+// Writes a count of small units as a decimal, so that 1350 with two places is "13.50".
+pub fn decimal(units: Int, places: Size) -> Text {
+  if places == 0 { return "{units}" }
+  scale = 10.pow(places)
+  "{units / scale}.{(units % scale).zero_pad(places)}"
+}
+
+// Divides, and rounds a half up.
+pub fn rounded(amount: Int, divisor: Int) -> Int { (2 * amount + divisor) / (2 * divisor) }
+
+pub fn percent(loss: Loss) -> Text { "{decimal(loss, 1)}%" }
+
+// Sheets differ by fractions of a cent a use, so a cost has three places.
+pub fn money(millionths: Int) -> Text { "${decimal(rounded(millionths, 1000), 3)}" }
+
+// Puts points on a scale from 0 to 100.
+pub fn out_of_100(points: Int, priorities: Priorities) -> F64 {
+  if priorities.total() == 0 { return 0.0 }
+  F64(100 * points) / F64(priorities.total() * million)
+}
+
+pub fn score(points: Int, priorities: Priorities) -> Text {
+  out_of_100(points, priorities).to_fixed(1)
+}
+
+pub table ordinal(place: Int) -> Text {
+  1    => "1st"
+  2    => "2nd"
+  3    => "3rd"
+  else => "{place}th"
+}
+
+expect decimal(1305, 2) == "13.05" and decimal(7, 0) == "7" and percent(5) == "0.5%"
+expect money(349_499) == "$0.349" and money(999_500) == "$1.000"

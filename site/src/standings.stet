@@ -1,0 +1,49 @@
+// Gathers what the page shows about each sheet that's in the running.
+import ./cost { Cost, Loss }
+import ./ranking { Comparison, Score }
+import ./sheet { Figures, Thread }
+
+// `at` is the sheet's position in the comparison.
+pub data Standing {
+  key thread: Thread,
+  at: Size,
+  title: Text,
+  figures: Figures,
+  cost: Cost,
+  score: Score,
+  place: Int,
+}
+
+// Returns the complete sheets, best first. Those that tie stay in the order they were entered.
+pub fn standings_at(comparison: Comparison, loss: Loss) -> List<Standing> {
+  spec sheets = comparison.sheets
+  claim result.size == sheets.count(sheet => not sheet.has_gap())
+  claim every i in 1..result.size { result[i - 1].place <= result[i].place }
+  claim every standing in result {
+    standing.at < sheets.size
+      and standing.thread == sheets[standing.at].thread
+      and not sheets[standing.at].has_gap()
+      and comparison.places(loss)[standing.at] == standing.place
+  }
+
+  costs = comparison.costs(loss)
+  scores = comparison.scores(loss)
+  places = comparison.places(loss)
+  var found = List<Standing>()
+  for at, sheet in comparison.sheets {
+    (some(figures), some(cost), some(score), some(place)) =
+      (sheet.figures(), costs[at], scores[at], places[at]) else continue
+    found.push(Standing {
+      thread: sheet.thread,
+      at,
+      title: sheet.title(),
+      figures,
+      cost,
+      score,
+      place,
+    })
+  }
+
+  found.sort_by(standing => standing.place)
+  found
+}

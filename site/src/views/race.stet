@@ -1,0 +1,58 @@
+// The standings, as bars that slide past each other.
+import ../display
+import ../sheet { Sheet }
+import ../standings { Standing }
+import ../state
+
+// The rows stay in the order they were entered and are put in place by a transform, since a row
+// that's moved in the document jumps instead of sliding.
+pub view Race() {
+  live sheets = state.comparison.sheets
+  live order = state.standings.map(standing => standing.thread)
+    + @sheets.filter(sheet => sheet.figures() is none).map(sheet => sheet.thread)
+
+  <ul class="race" aria-label="Standings" style.--rows={@sheets.size}>
+    for sheet in @sheets {
+      row = @order.find(sheet.thread) else continue
+      <li class="thread-{sheet.thread.name}" style.--row={row}>
+        if state.standings.get(row) is some(standing) {
+          <Runner standing={standing}/>
+        } else {
+          <Scratched sheet={sheet}/>
+        }
+      </li>
+    }
+  </ul>
+  if not state.standings.is_empty() {
+    <p class="key">
+      <span>"Points out of 100, for"</span>
+      <span><i class="for-cost"></i>"cost"</span>
+      <span><i class="for-feel"></i>"feel"</span>
+      <span><i class="for-ironing"></i>"ironing"</span>
+    </p>
+  }
+}
+
+view Runner(standing: Standing) {
+  live priorities = state.comparison.priorities
+
+  <span class="place">{display.ordinal(standing.place)}</span>
+  <span class="title">{standing.title}</span>
+  <span class="cost">"{display.money(standing.cost)} a use"</span>
+  <span class="score">{display.score(standing.score.total(), @priorities)}</span>
+  <span class="bar">
+    <i class="for-cost" style.width="{display.out_of_100(standing.score.cost, @priorities)}%"></i>
+    <i class="for-feel" style.width="{display.out_of_100(standing.score.feel, @priorities)}%"></i>
+    <i
+      class="for-ironing"
+      style.width="{display.out_of_100(standing.score.ironing, @priorities)}%"
+    ></i>
+  </span>
+}
+
+view Scratched(sheet: Sheet) {
+  <span class="place muted">"–"</span>
+  <span class="title muted">{sheet.title()}</span>
+  <span class="cost">"incomplete"</span>
+  <span class="bar unfilled"></span>
+}
