@@ -25,6 +25,8 @@
 .thread-plum { --thread: #7d3a73 }
 .thread-teal { --thread: #137479 }
 
+html { background: none }
+
 body {
   background:
     repeating-linear-gradient(0deg, #ffffff08 0 1px, transparent 1px 3px),
@@ -36,7 +38,7 @@ body {
 
 h1, h2, h3, p { margin: 0 }
 
-.cover { max-width: 78rem; margin: 0 auto; padding: 0 clamp(0.5rem, 2.5vw, 2rem) 3rem }
+.cover { max-width: 78rem; margin: 0 auto; padding: 0 clamp(0.5rem, 2.5vw, 2rem) 3rem; background: none }
 main { display: grid; grid-template-columns: minmax(0, 1fr); gap: 1.5rem; padding: 0 }
 
 .masthead {

@@ -1,5 +1,7 @@
+import widgets/tooltips
 import ./views/losses { Losses }
 import ./views/race { Race }
+import ./views/winner { Winner }
 
 view Page() {
   <div class="cover light">
@@ -9,9 +11,10 @@ view Page() {
     </header>
     <main>
       <div class="paper spread">
-        <section aria-label="The result"><Race/></section>
+        <section aria-label="The result"><Winner/><Race/></section>
         <section aria-label="Losses"><Losses/></section>
       </div>
     </main>
+    <tooltips.Tooltips/>
   </div>
 }

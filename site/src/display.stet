@@ -6,7 +6,7 @@ import ./ranking { Priorities }
 pub fn decimal(units: Int, places: Size) -> Text {
   if places == 0 { return "{units}" }
   scale = 10.pow(places)
-  "{units / scale}.{(units % scale).zero_pad(places)}"
+  "{(units / scale).with_commas()}.{(units % scale).zero_pad(places)}"
 }
 
 // Divides, and rounds a half up.
@@ -16,6 +16,9 @@ pub fn percent(loss: Loss) -> Text { "{decimal(loss, 1)}%" }
 
 // Sheets differ by fractions of a cent a use, so a cost has three places.
 pub fn money(millionths: Int) -> Text { "${decimal(rounded(millionths, 1000), 3)}" }
+
+// Writes what a thousand uses cost, given what one does.
+pub fn per_thousand(millionths: Int) -> Text { "${decimal(rounded(millionths, 10), 2)}" }
 
 // Puts points on a scale from 0 to 100.
 pub fn out_of_100(points: Int, priorities: Priorities) -> F64 {
@@ -34,5 +37,14 @@ pub table ordinal(place: Int) -> Text {
   else => "{place}th"
 }
 
+// Lists things as a sentence does, as in "price, weight and feel".
+pub fn series(items: [Text]) -> Text {
+  if items.size < 2 { return items.join("") }
+  last = items.size - 1
+  "{items[..last].join(", ")} and {items[last]}"
+}
+
+expect series(["a"]) == "a" and series(["a", "b", "c"]) == "a, b and c"
+expect per_thousand(1_612_505) == "$1,612.51"
 expect decimal(1305, 2) == "13.05" and decimal(7, 0) == "7" and percent(5) == "0.5%"
 expect money(349_499) == "$0.349" and money(999_500) == "$1.000"

@@ -47,3 +47,7 @@ pub fn standings_at(comparison: Comparison, loss: Loss) -> List<Standing> {
   found.sort_by(standing => standing.place)
   found
 }
+
+pub fn leaders(standings: [Standing]) -> List<Standing> {
+  standings.filter(standing => standing.place == 1)
+}

@@ -1,0 +1,62 @@
+// The sentences under the winner.
+import ./cost { Loss }
+import ./display
+import ./handover { as_losses_fall, as_losses_rise }
+import ./ranking { Comparison }
+import ./standings { Standing, leaders, standings_at }
+
+// A rate is kept apart from the words round it, so that the page can make it a button.
+pub type Phrase = words(Text) | rate(Loss)
+
+// Says at what loss rates a leader would give up first place. `subject` is what to call it.
+pub fn outlook(comparison: Comparison, loss: Loss, at: Size, subject: Str) -> List<Phrase> {
+  match (as_losses_rise(comparison, at, loss), as_losses_fall(comparison, at, loss)) {
+    (some(higher), some(lower)) => [
+      :words(
+        "{subject} would give up first place to {heirs(comparison, higher)} if losses rose to "
+      ),
+      :rate(higher),
+      :words(", or to {heirs(comparison, lower)} if they fell to "),
+      :rate(lower),
+      :words("."),
+    ]
+    (some(higher), none) => [
+      :words(
+        "{subject} would give up first place to {heirs(comparison, higher)} if losses rose to "
+      ),
+      :rate(higher),
+      :words(" a trip."),
+    ]
+    (none, some(lower)) => [
+      :words(
+        "{subject} would give up first place to {heirs(comparison, lower)} if losses fell to "
+      ),
+      :rate(lower),
+      :words(", but keeps it however high they go."),
+    ]
+    (none, none) => [
+      :words("{subject} keeps first place at every loss rate{why_safe(comparison)}."),
+    ]
+  }
+}
+
+fn heirs(comparison: Comparison, loss: Loss) -> Text {
+  display.series(leaders(standings_at(comparison, loss)).map(leader => leader.title))
+}
+
+fn why_safe(comparison: Comparison) -> Str {
+  if comparison.sheets.count(sheet => sheet.figures() is not none) == 1 {
+    ", since it has no complete rival"
+  } else if comparison.priorities.cost == 0 {
+    ", since cost per use is weighted at zero"
+  } else {
+    ""
+  }
+}
+
+// Says what the owner pays for preferring the winner to the sheet that's cheapest to use.
+pub fn premium(winner: Standing, standings: [Standing]) -> Text {
+  cheapest = standings.filter(rival => rival.cost < winner.cost).min_by(rival => rival.cost)
+    else return "No sheet here is cheaper to use."
+  "It costs {display.per_thousand(winner.cost - cheapest.cost)} more for each 1,000 uses than {cheapest.title}, the cheapest."
+}

@@ -1,0 +1,26 @@
+import ./fixtures { cheap, compare, sturdy }
+import ./ranking { Priorities }
+import ./sheet { Sheet }
+
+fn said(comparison: Comparison, at: Size = 0) -> Text {
+  outlook(comparison, 0, at, "It")
+    .map(phrase => match phrase {
+      :words(text) => text
+      :rate(rate) => display.percent(rate)
+    })
+    .join("")
+}
+
+test "a lead that can't be lost is explained" {
+  safe = "It keeps first place at every loss rate"
+  expect said(compare([sturdy, Sheet { ..sturdy, price: 2001 }])) == "{safe}."
+  expect said(compare([sturdy, Sheet { ..cheap, feel: none }]))
+    == "{safe}, since it has no complete rival."
+  expect said(compare([sturdy, cheap], Priorities { cost: 0, feel: 1, ironing: 0 }))
+    == "{safe}, since cost per use is weighted at zero."
+}
+
+test "two sheets that take the lead together are both named" {
+  expect said(compare([cheap, sturdy, Sheet { ..cheap, name: "Twin" }]), at: 1)
+    == "It would give up first place to Cheap and Twin if losses rose to 1.7% a trip."
+}

@@ -1,0 +1,37 @@
+import test_tabs { css, open_tab }
+
+with test_tabs
+
+const slider = "Sheets that vanish on each trip"
+
+test "the winner holds first place right up to the rate that its sentence gives" {
+  tab = open_tab("/")
+  expect tab.texts(css(".outlook"))
+    == ["It would give up first place to Harbor Percale if losses rose to 1.5% a trip."]
+  tab.type(slider, "14")
+  expect tab.texts(css(".winner h2")) == ["Heritage Twill"]
+  tab.type(slider, "15")
+  expect tab.texts(css(".winner h2")) == ["Harbor Percale"]
+  expect tab.texts(css(".outlook")) == [
+    "It would give up first place to Everyday Muslin if losses rose to 4.8%, or to Heritage Twill if they fell to 1.4%.",
+  ]
+}
+
+test "pressing a rate in the sentence moves the slider there" {
+  tab = open_tab("/")
+  tab.click("1.5%")
+  tab.click("4.8%")
+  expect tab.value(slider) == "48" and tab.is_focused(slider)
+  expect tab.texts(css(".winner h2")) == ["Everyday Muslin"]
+  expect tab.texts(css(".outlook")) == [
+    "It would give up first place to Harbor Percale if losses fell to 4.7%, but keeps it however high they go.",
+  ]
+}
+
+test "the winner's cost is set against the cheapest" {
+  tab = open_tab("/")
+  expect tab.texts(css(".premium"))
+    == ["It costs $13.72 more for each 1,000 uses than Everyday Muslin, the cheapest."]
+  tab.type(slider, "0")
+  expect tab.texts(css(".premium")) == ["No sheet here is cheaper to use."]
+}
