@@ -67,6 +67,10 @@ main { display: grid; grid-template-columns: minmax(0, 1fr); gap: 1.5rem; paddin
 .spread > :first-child { background: linear-gradient(to left, #5a43142e, #5a43140d 0.6rem, transparent 2.2rem) }
 .spread > :last-child { background: linear-gradient(to right, #5a431440, #5a431414 2px, transparent 1.6rem) }
 
+.leaf-heading { display: flex; flex-wrap: wrap; align-items: baseline; gap: 0 0.9rem }
+.leaf-heading h2 { font-size: 1.4rem; font-weight: normal; letter-spacing: 0 }
+.leaf-heading p { color: var(--muted-foreground); font-size: 0.95rem; font-style: italic }
+
 .eyebrow {
   color: var(--muted-foreground);
   font-size: 0.78rem;

@@ -8,15 +8,21 @@ pub const million = 1_000_000
 pub const total_loss = 1000
 pub type Loss = Int where 0 <= it <= total_loss
 
-pub type Price = Int where 1 <= it <= 99_999   // In cents.
-pub type Weight = Int where 1 <= it <= 20_000  // In thousandths of a pound.
-pub type Washes = Int where 1 <= it <= 999
+// These limits are far past any real sheet, and keep every sum within an Int.
+pub const max_price = 99_999
+pub const max_weight = 20_000
+pub const max_washes = 999
+pub const max_rate = 20_000
+
+pub type Price = Int where 1 <= it <= max_price    // In cents.
+pub type Weight = Int where 1 <= it <= max_weight  // In thousandths of a pound.
+pub type Washes = Int where 1 <= it <= max_washes
 
 // In thousandths of a dollar for each pound. It can't be zero, so laundering is never left out.
-pub type Rate = Int where 1 <= it <= 20_000
+pub type Rate = Int where 1 <= it <= max_rate
 pub data Tariff { washing: Rate, drying: Rate }
 
-pub type Uses = Int where million <= it <= 999 * million
+pub type Uses = Int where million <= it <= max_washes * million
 pub type Cost = Int where 1 <= it <= 2000 * million
 
 // A sheet always makes its next trip. If it comes back, it has the life of a sheet with one wash

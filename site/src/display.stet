@@ -1,5 +1,5 @@
 // How numbers are written on the page.
-import ./cost { Loss, million }
+import ./cost { Loss, Uses, million }
 import ./ranking { Priorities }
 
 // Writes a count of small units as a decimal, so that 1350 with two places is "13.50".
@@ -13,6 +13,8 @@ pub fn decimal(units: Int, places: Size) -> Text {
 pub fn rounded(amount: Int, divisor: Int) -> Int { (2 * amount + divisor) / (2 * divisor) }
 
 pub fn percent(loss: Loss) -> Text { "{decimal(loss, 1)}%" }
+
+pub fn trips(uses: Uses) -> Text { decimal(rounded(uses, million / 10), 1) }
 
 // Sheets differ by fractions of a cent a use, so a cost has three places.
 pub fn money(millionths: Int) -> Text { "${decimal(rounded(millionths, 1000), 3)}" }

@@ -1,6 +1,8 @@
 // What the page knows, and the ways to change it.
 import ./cost { Loss }
+import ./entry { Figure }
 import ./samples
+import ./sheet { Sheet, Thread }
 import ./standings { Standing, leaders, standings_at }
 
 // The slider stops at 10% a trip, by which point a sheet makes ten trips at most.
@@ -16,3 +18,15 @@ pub live is_unweighted = @comparison.priorities.total() == 0
 pub live winners: List<Standing> = if @is_unweighted { [] } else { leaders(@standings) }
 
 pub fn set_loss(rate: Loss) { @loss = rate }
+
+fn change_sheet(thread: Thread, change: fn(edit Sheet)) {
+  if edit @comparison.sheets.first_where(it => it.thread == thread) is some(sheet) {
+    change(edit sheet)
+  }
+}
+
+pub fn rename(thread: Thread, name: Str) { change_sheet(thread, sheet => sheet.name = name) }
+
+pub fn enter_figure(thread: Thread, figure: Figure, text: Str) {
+  change_sheet(thread, sheet => figure.enter(edit sheet, text))
+}

@@ -1,0 +1,68 @@
+// Reads the figures that the owner types, and writes them back.
+import ./cost { max_price, max_washes, max_weight }
+import ./display
+import ./sheet { Sheet, top_mark }
+
+// What a field takes: from 1 to `most` small units, typed with up to `places` decimal places.
+pub data Scale { places: Size, most: Int }
+
+// A comma is read as a decimal point. No figure reaches a thousand, so none needs it for grouping.
+pub fn Scale.read(self, text: Str) -> Int? {
+  claim if result is some(units) { 1 <= units <= @most }
+
+  typed = text.trim().replace(",", ".")
+  (whole, after_point) = (typed.strip_prefix("$") else typed).cut('.')
+  fraction = after_point else ""
+  if fraction.size > @places { return none }
+  units = try "{whole}{fraction.pad_end(@places, fill: '0')}".parse_digits(10)
+  if 1 <= units <= @most { Int(units) } else { none }
+}
+
+// A third decimal place is only written if it's needed.
+pub fn Scale.write(self, units: Int) -> Text {
+  if @places == 3 and units % 10 == 0 { return display.decimal(units / 10, 2) }
+  display.decimal(units, @places)
+}
+
+pub fn Scale.advice(self) -> Text {
+  range = "from {@write(1)} to {@write(@most)}"
+  if @places == 0 { return "Enter a whole number {range}." }
+  "Enter a number {range}, with up to {@places} decimals."
+}
+
+pub table Figure | label: Str        | scale: Scale {
+  price          | "Price"           | Scale { places: 2, most: max_price }
+  weight         | "Weight"          | Scale { places: 3, most: max_weight }
+  washes         | "Washes survived" | Scale { places: 0, most: max_washes }
+  feel           | "Feel"            | Scale { places: 0, most: top_mark }
+  ironing        | "Ease of ironing" | Scale { places: 0, most: top_mark }
+}
+
+pub fn Figure.get(self, sheet: Sheet) -> Int? {
+  match self {
+    :price => sheet.price
+    :weight => sheet.weight
+    :washes => sheet.washes
+    :feel => sheet.feel
+    :ironing => sheet.ironing
+  }
+}
+
+// Text that can't be read leaves the figure missing, so that a sheet never wins on a number that
+// its field no longer shows.
+pub fn Figure.enter(self, edit sheet: Sheet, text: Str) {
+  units = @scale.read(text)
+  match self {
+    :price => sheet.price = units
+    :weight => sheet.weight = units
+    :washes => sheet.washes = units
+    :feel => sheet.feel = units
+    :ironing => sheet.ironing = units
+  }
+}
+
+pub fn missing_figures(sheet: Sheet) -> List<Figure> {
+  claim result.is_empty() == not sheet.has_gap()
+
+  Figure.all.filter(figure => figure.get(sheet) is none)
+}

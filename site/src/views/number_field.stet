@@ -1,0 +1,40 @@
+import ../entry { Scale }
+
+// A ruled line with a label and a number. `on.type` has the text at each key.
+pub view NumberField(
+  label: Str,
+  full_label: Str,
+  scale: Scale,
+  units: Int?,
+  prefix: Str = "",
+  suffix: Str = "",
+  on.type: Text,
+) {
+  // What's typed stays as it is, so that "1." isn't rewritten to "1.00" under the cursor.
+  var draft: Text? = none
+
+  live text = @draft else units.map(it => scale.write(it)) else ""
+  live is_invalid = not @text.is_blank() and scale.read(@text) is none
+
+  <div class="field">
+    <label class.blank={@text.is_blank()}>
+      <span class="label">{label}</span>
+      <span class="unit">{prefix}</span>
+      <input
+        aria-label={full_label}
+        aria-invalid={@is_invalid}
+        inputmode={if scale.places == 0 { "numeric" } else { "decimal" }}
+        autocomplete="off"
+        placeholder="?"
+        value={@text}
+        on.input={
+          @draft = copy value
+          on.type(value)
+        }
+        on.blur={if not @is_invalid { @draft = none }}
+      />
+      <span class="unit">{suffix}</span>
+    </label>
+    if @is_invalid { <p role="alert">{scale.advice()}</p> }
+  </div>
+}

@@ -1,0 +1,82 @@
+// The candidates, side by side, where their figures are entered.
+import ../cost { expected_uses }
+import ../display
+import ../entry { Figure, missing_figures }
+import ../sheet { Sheet }
+import ../standings { Standing }
+import ../state
+import ./cutting { Cutting }
+import ./number_field { NumberField }
+
+pub view Swatches() {
+  <header class="leaf-heading">
+    <h2>"The candidates"</h2>
+    <p>"Write over anything that’s in blue ink. The two marks are your own."</p>
+  </header>
+  <div class="swatches">
+    for sheet in state.comparison.sheets { <Swatch sheet={sheet}/> }
+  </div>
+}
+
+view Swatch(sheet: Sheet) {
+  live standing = state.standings.first_where(it => it.thread == sheet.thread)
+  live has_won = state.winners.any(it => it.thread == sheet.thread)
+
+  <article
+    class="swatch thread-{sheet.thread.name}"
+    class.incomplete={@standing is none}
+    aria-label={sheet.title()}
+  >
+    <div class="mount"><Cutting thread={sheet.thread} weight={sheet.weight}/></div>
+    <p class="ticket" class.won={@has_won}>
+      if @standing is some(standing) {
+        "{display.ordinal(standing.place)} place"
+      } else {
+        "Incomplete"
+      }
+    </p>
+    <input
+      class="name"
+      id="name-{sheet.thread.name}"
+      aria-label="Name of the {sheet.thread.name} sheet"
+      placeholder="Name this sheet"
+      maxlength="40"
+      autocomplete="off"
+      value={sheet.name}
+      on.input={state.rename(sheet.thread, value)}
+    />
+    for figure in Figure.all {
+      <NumberField
+        label={figure.label}
+        full_label="{figure.label}, {sheet.title()}"
+        scale={figure.scale}
+        units={figure.get(sheet)}
+        prefix={if figure is :price { "$" } else { "" }}
+        suffix={suffix(figure)}
+        on.type={state.enter_figure(sheet.thread, figure, value)}
+      />
+    }
+    if @standing is some(standing) { <Outcome standing={standing}/> } else { <Gaps sheet={sheet}/> }
+  </article>
+}
+
+table suffix(figure: Figure) -> Str {
+  :price or :washes => ""
+  :weight           => "lb"
+  :feel or :ironing => "of 10"
+}
+
+view Outcome(standing: Standing) {
+  live uses = expected_uses(standing.figures.cloth.washes, state.loss)
+
+  <p class="outcome">
+    <strong>"{display.money(standing.cost)} a use"</strong>
+    " over {display.trips(@uses)} trips, at {display.percent(state.loss)} lost"
+  </p>
+}
+
+view Gaps(sheet: Sheet) {
+  live names = missing_figures(sheet).map(figure => figure.label.lower_ascii())
+
+  <p class="outcome">"It can’t win until you enter its {display.series(@names)}."</p>
+}

@@ -1,0 +1,62 @@
+import test_tabs { css, open_tab }
+
+with test_tabs
+
+test "each swatch gives its place, cost and working life, or what it lacks" {
+  tab = open_tab("/")
+  expect tab.texts(css(".ticket")) == ["1st place", "2nd place", "3rd place", "Incomplete"]
+  expect tab.texts(css(".outcome")) == [
+    "$0.349 a use over 155.5 trips, at 0.5% lost",
+    "$0.341 a use over 84.8 trips, at 0.5% lost",
+    "$0.336 a use over 44.3 trips, at 0.5% lost",
+    "It can’t win until you enter its washes survived.",
+  ]
+}
+
+test "filling the last gap brings a sheet into the running" {
+  tab = open_tab("/")
+  tab.type("Washes survived, Regent Sateen", "140")
+  expect tab.texts(css(".ticket")) == ["1st place", "2nd place", "4th place", "3rd place"]
+  expect tab.texts(css(".thread-ochre .outcome strong")) == ["$0.428 a use"]
+}
+
+test "clearing any one of the winner's figures takes its win away" {
+  tab = open_tab("/")
+  label = each("Price", "Weight", "Washes survived", "Feel", "Ease of ironing")
+  tab.type("{label}, Heritage Twill", "")
+  expect tab.texts(css(".ticket")) == ["Incomplete", "1st place", "2nd place", "Incomplete"]
+  expect tab.texts(css(".winner h2")) == ["Harbor Percale"]
+  expect tab.texts(css(".thread-indigo .outcome"))
+    == ["It can’t win until you enter its {label.lower_ascii()}."]
+}
+
+test "a mistyped figure stays in its field with advice, and counts as missing" {
+  tab = open_tab("/")
+  tab.type("Price, Heritage Twill", "13.5o")
+  tab.press("tab")
+  expect tab.value("Price, Heritage Twill") == "13.5o"
+  expect tab.texts(css(".field p"))
+    == ["Enter a number from 0.01 to 999.99, with up to 2 decimals."]
+  expect tab.texts(css(".winner h2")) == ["Harbor Percale"]
+  tab.type("Price, Heritage Twill", "13.")
+  expect tab.value("Price, Heritage Twill") == "13." and tab.count(css(".field p")) == 0
+  tab.press("tab")
+  expect tab.value("Price, Heritage Twill") == "13.00"
+  expect tab.texts(css(".winner h2")) == ["Heritage Twill"]
+}
+
+test "a sheet needs no name to win" {
+  tab = open_tab("/")
+  tab.type("Name of the indigo sheet", " ")
+  expect tab.texts(css(".winner h2")) == ["Unnamed indigo sheet"]
+}
+
+test "with no complete sheet, there's no winner" {
+  tab = open_tab("/")
+  for name in ["Heritage Twill", "Harbor Percale", "Everyday Muslin"] {
+    tab.type("Feel, {name}", "")
+  }
+
+  expect tab.texts(css(".winner h2")) == ["No winner yet"]
+  expect tab.is_visible("A sheet needs all five of its figures before it can win.")
+}
