@@ -2,6 +2,7 @@ import widgets/tooltips
 import ./views/losses { Losses }
 import ./views/race { Race }
 import ./views/swatches { Swatches }
+import ./views/weighting { Weighting }
 import ./views/winner { Winner }
 
 view Page() {
@@ -15,6 +16,7 @@ view Page() {
         <section aria-label="The result"><Winner/><Race/></section>
         <section aria-label="Losses"><Losses/></section>
       </div>
+      <div class="paper"><section><Weighting/></section></div>
       <div class="paper"><section><Swatches/></section></div>
     </main>
     <tooltips.Tooltips/>

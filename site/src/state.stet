@@ -1,6 +1,7 @@
 // What the page knows, and the ways to change it.
 import ./cost { Loss }
 import ./entry { Figure }
+import ./ranking { Priorities }
 import ./samples
 import ./sheet { Sheet, Thread }
 import ./standings { Standing, leaders, standings_at }
@@ -18,6 +19,8 @@ pub live is_unweighted = @comparison.priorities.total() == 0
 pub live winners: List<Standing> = if @is_unweighted { [] } else { leaders(@standings) }
 
 pub fn set_loss(rate: Loss) { @loss = rate }
+
+pub fn set_priorities(priorities: Priorities) { @comparison.priorities = priorities }
 
 fn change_sheet(thread: Thread, change: fn(edit Sheet)) {
   if edit @comparison.sheets.first_where(it => it.thread == thread) is some(sheet) {

@@ -36,7 +36,9 @@ pub view Race() {
 view Runner(standing: Standing) {
   live priorities = state.comparison.priorities
 
-  <span class="place">{display.ordinal(standing.place)}</span>
+  <span class="place">
+    if state.is_unweighted { "–" } else { {display.ordinal(standing.place)} }
+  </span>
   <span class="title">{standing.title}</span>
   <span class="cost">"{display.money(standing.cost)} a use"</span>
   <span class="score">{display.score(standing.score.total(), @priorities)}</span>

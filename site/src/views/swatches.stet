@@ -30,7 +30,7 @@ view Swatch(sheet: Sheet) {
     <div class="mount"><Cutting thread={sheet.thread} weight={sheet.weight}/></div>
     <p class="ticket" class.won={@has_won}>
       if @standing is some(standing) {
-        "{display.ordinal(standing.place)} place"
+        if state.is_unweighted { "Not ranked" } else { "{display.ordinal(standing.place)} place" }
       } else {
         "Incomplete"
       }
