@@ -1,6 +1,7 @@
-// The slider that sets the loss rate.
+// The slider that sets the loss rate, and the chart that hangs from it.
 import ../display
 import ../state { slider_end }
+import ./chart { Chart }
 
 pub view Losses() {
   <header>
@@ -16,13 +17,16 @@ pub view Losses() {
       </span>
     </p>
   </header>
-  <input
-    id="loss"
-    type="range"
-    min="0"
-    max={slider_end}
-    aria-valuetext={display.percent(state.loss)}
-    value={state.loss}
-    on.input={state.set_loss(value)}
-  />
+  <div class="slider-and-chart">
+    <input
+      id="loss"
+      type="range"
+      min="0"
+      max={slider_end}
+      aria-valuetext={display.percent(state.loss)}
+      value={state.loss}
+      on.input={state.set_loss(value)}
+    />
+    <Chart/>
+  </div>
 }
