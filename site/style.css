@@ -23,7 +23,6 @@
 .thread-moss { --thread: #4d7030 }
 .thread-ochre { --thread: #996610 }
 .thread-plum { --thread: #7d3a73 }
-.thread-teal { --thread: #137479 }
 
 html { background: none }
 

@@ -1,3 +1,5 @@
+import widgets/dialog
+import widgets/toasts
 import widgets/tooltips
 import ./views/losses { Losses }
 import ./views/race { Race }
@@ -19,6 +21,8 @@ view Page() {
       <div class="paper"><section><Weighting/></section></div>
       <div class="paper"><section><Swatches/></section></div>
     </main>
+    <dialog.ConfirmDialog/>
+    <toasts.ToastList/>
     <tooltips.Tooltips/>
   </div>
 }

@@ -4,8 +4,9 @@ import ./cost { Cloth, Price, Washes, Weight }
 pub const top_mark = 10
 pub type Mark = Int where 1 <= it <= top_mark
 
-// Laundries tell their linen apart by a colored thread in the hem, and so does this page.
-pub type Thread = indigo | madder | moss | ochre | plum | teal
+// Laundries tell their linen apart by a colored thread in the hem, and so does this page. There
+// are five, since that many swatches fit side by side.
+pub type Thread = indigo | madder | moss | ochre | plum
 
 pub data Sheet {
   key thread: Thread,

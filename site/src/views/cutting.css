@@ -32,4 +32,3 @@
 
 .thread-ochre .cloth { --pattern: repeating-linear-gradient(90deg, transparent 0 18px, var(--wash) 0 36px) }
 .thread-plum .cloth { --pattern: repeating-linear-gradient(90deg, transparent 0 7px, var(--dye) 0 9px) }
-.thread-teal .cloth { --pattern: repeating-linear-gradient(transparent 0 14px, var(--dye) 0 17px, var(--wash) 0 27px, var(--dye) 0 30px) }

@@ -7,14 +7,17 @@ import ../standings { Standing }
 import ../state
 import ./cutting { Cutting }
 import ./number_field { NumberField }
+import ./sheet_buttons { AddSheet, RemoveSheet, StartOver }
 
 pub view Swatches() {
   <header class="leaf-heading">
     <h2>"The candidates"</h2>
     <p>"Write over anything that’s in blue ink. The two marks are your own."</p>
+    <StartOver/>
   </header>
-  <div class="swatches">
+  <div class="swatches" tabindex="-1" key={state.edition}>
     for sheet in state.comparison.sheets { <Swatch sheet={sheet}/> }
+    <AddSheet/>
   </div>
 }
 
@@ -57,6 +60,7 @@ view Swatch(sheet: Sheet) {
       />
     }
     if @standing is some(standing) { <Outcome standing={standing}/> } else { <Gaps sheet={sheet}/> }
+    <RemoveSheet sheet={sheet}/>
   </article>
 }
 

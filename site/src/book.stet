@@ -1,0 +1,61 @@
+// All that the owner has entered, and the changes that she can make to it.
+import ./entry { Figure }
+import ./ranking { Comparison, Priorities }
+import ./samples
+import ./sheet { Sheet, Thread }
+
+// The page knows a sheet by its thread, so no two may have the same one.
+pub type Book { pub readonly comparison: Comparison }
+  claim every later, sheet in @comparison.sheets {
+    every earlier in 0..later { @comparison.sheets[earlier].thread != sheet.thread }
+  }
+
+pub fn Book.of_samples() -> Book { Book { comparison: samples.comparison } }
+
+fn Book.find(self, thread: Thread) -> Size? {
+  @comparison.sheets.find_where(sheet => sheet.thread == thread)
+}
+
+// Returns none if the book is full.
+pub fn Book.free_thread(self) -> Thread? { Thread.all.first_where(thread => @find(thread) is none) }
+
+// Adds a sheet at a position, or else at the end, and gives it another thread if its own is taken.
+// Returns false if the book is full.
+pub fn Book.insert(edit self, sheet: Sheet, at: Size? = none) -> Bool {
+  claim @comparison.sheets.size == old @comparison.sheets.size + (if result { 1 } else { 0 })
+  claim every kept in old @comparison.sheets { @comparison.sheets.has(kept) }
+
+  thread = if @find(sheet.thread) is none { sheet.thread } else { @free_thread() else return false }
+  end = @comparison.sheets.size
+  @comparison.sheets.insert(min(at else end, end), Sheet { ..sheet, thread })
+  true
+}
+
+// Returns the sheet, and the position that it had.
+pub fn Book.remove(edit self, thread: Thread) -> (Sheet, Size)? {
+  claim every sheet in old @comparison.sheets {
+    @comparison.sheets.has(sheet) == (sheet.thread != thread)
+  }
+
+  at = try @find(thread)
+  (@comparison.sheets.remove(at), at)
+}
+
+// Leaves two blank sheets, which is the least that's worth comparing.
+pub fn Book.clear_sheets(edit self) {
+  @comparison.sheets = [Sheet { thread: :indigo }, Sheet { thread: :madder }]
+}
+
+pub fn Book.rename(edit self, thread: Thread, name: Str) {
+  at = @find(thread) else return
+  @comparison.sheets[at].name = name
+}
+
+pub fn Book.enter_figure(edit self, thread: Thread, figure: Figure, text: Str) {
+  at = @find(thread) else return
+  figure.enter(edit @comparison.sheets[at], text)
+}
+
+pub fn Book.set_priorities(edit self, priorities: Priorities) {
+  @comparison.priorities = priorities
+}

@@ -1,0 +1,16 @@
+.add {
+  height: 7rem;
+  border: 1.5px dashed var(--input);
+  background: none;
+  box-shadow: none;
+  color: var(--muted-foreground);
+  font-size: 1.05rem;
+}
+
+.add:hover { background: var(--shade); color: var(--foreground) }
+.remove { position: absolute; top: 0.6rem; right: 0.4rem; border-radius: 50%; background: var(--paper) }
+.start-over { display: flex; flex-wrap: wrap; margin-inline-start: auto }
+
+@media print {
+  button { display: none }
+}

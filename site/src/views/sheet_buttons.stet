@@ -1,0 +1,83 @@
+// The buttons that add sheets to the book and take them out.
+import icons { Icon }
+import widgets/dialog
+import widgets/toasts
+import ../sheet { Sheet, Thread }
+import ../state
+
+pub view AddSheet() {
+  fn add() {
+    thread = state.book.free_thread() else return
+    if state.insert(Sheet { thread }) { Window.focus("name-{thread.name}") }
+  }
+
+  if state.book.free_thread() is not none {
+    <button class="add" on.click={add()}><Icon name={icons.scissors}/>"Add a sheet"</button>
+  }
+}
+
+action remove(thread: Thread) {
+  overlap if running
+
+  (sheet, at) = state.remove(thread) else return
+  wants_it_back = await toasts.show_with_button("{sheet.title()} was removed.", "Undo")
+  if wants_it_back and not state.insert(sheet, at: at) { await offer_again(sheet, at) }
+}
+
+// The offer stays open while the owner makes room, or she would lose the sheet's figures.
+fn offer_again(sheet: Sheet, at: Size) {
+  notice = "The book is full. Remove a sheet to make room for {sheet.title()}."
+  while await toasts.show_with_button(notice, "Put it back", kind: :warning, duration: 0s) {
+    if state.insert(sheet, at: at) { return }
+  }
+}
+
+pub view RemoveSheet(sheet: Sheet) {
+  <button
+    class="remove icon small"
+    aria-label="Remove {sheet.title()}"
+    data-tip="Remove"
+    on.click={remove(sheet.thread)}
+  >
+    <Icon name={icons.x}/>
+  </button>
+}
+
+action start_afresh() {
+  skip if running
+
+  detail = "Your weights and your rates for washing and drying will be kept."
+  if await dialog.confirm(
+    "Clear all the sheets?",
+    detail: detail,
+    accept: "Clear them",
+    is_destructive: true,
+  ) {
+    state.clear_sheets()
+  }
+}
+
+action bring_back_samples() {
+  skip if running
+
+  detail = "The samples will take the place of your sheets, weights and rates."
+  if await dialog.confirm(
+    "Go back to the samples?",
+    detail: detail,
+    accept: "Replace mine",
+    is_destructive: true,
+  ) {
+    state.restore_samples()
+  }
+}
+
+pub view StartOver() {
+  <div class="start-over">
+    <button class="ghost small" on.click={start_afresh()}>
+      <Icon name={icons.eraser}/>"Start afresh"
+    </button>
+    <button class="ghost small" on.click={bring_back_samples()}>
+      <Icon name={icons.rotate_ccw}/>"Restore the samples"
+    </button>
+  </div>
+}

@@ -1,0 +1,68 @@
+import test_tabs { BrowserTab, css, open_tab }
+
+with test_tabs
+
+const samples: List<Text> = ["Heritage Twill", "Harbor Percale", "Everyday Muslin", "Regent Sateen"]
+
+fn titles(tab: BrowserTab) -> List<Text> { tab.texts(css(".race .title")) }
+
+test "a new sheet is incomplete until its last figure is in, and can then win" {
+  tab = open_tab("/")
+  tab.click("Add a sheet")
+  expect tab.is_focused("Name of the plum sheet") and not tab.is_visible("Add a sheet")
+  tab.type("Name of the plum sheet", "Bargain")
+  for label in ["Price", "Washes survived", "Feel", "Ease of ironing"] {
+    tab.type("{label}, Bargain", if label == "Price" { "1" } else { "10" })
+    expect tab.texts(css(".thread-plum .ticket")) == ["Incomplete"]
+  }
+
+  tab.type("Weight, Bargain", "1")
+  expect tab.texts(css(".winner h2")) == ["Bargain"]
+  expect tab.texts(css(".race .thread-plum .score")) == ["100.0"]
+}
+
+test "Undo puts a removed sheet back where it was" {
+  tab = open_tab("/")
+  tab.click("Remove Heritage Twill")
+  expect titles(tab) == samples[1..] and tab.texts(css(".winner h2")) == ["Harbor Percale"]
+  tab.click("Undo")
+  expect titles(tab) == samples and tab.texts(css(".winner h2")) == ["Heritage Twill"]
+}
+
+test "if the book has filled up, Undo waits for room" {
+  tab = open_tab("/")
+  tab.click("Remove Heritage Twill")
+  tab.click("Add a sheet")
+  tab.click("Add a sheet")
+  tab.click("Undo")
+  expect tab.is_visible("The book is full. Remove a sheet to make room for Heritage Twill.")
+  tab.click("Remove Unnamed plum sheet")
+  tab.click("Put it back")
+  expect titles(tab) == samples + ["Unnamed indigo sheet"]
+}
+
+test "the page can be emptied and begun again" {
+  tab = open_tab("/")
+  for title in samples { tab.click("Remove {title}") }
+  expect tab.is_visible("Add the sheets that you’re choosing between.")
+  tab.click("Add a sheet")
+  expect titles(tab) == ["Unnamed indigo sheet"]
+}
+
+test "starting afresh asks first, keeps the weights, and leaves no mistyped text behind" {
+  tab = open_tab("/")
+  tab.type("Weight given to feel", "9")
+  tab.type("Price, Heritage Twill", "oops")
+  tab.click("Start afresh")
+  tab.press("escape")
+  expect titles(tab) == samples
+  tab.click("Start afresh")
+  tab.click("Clear them")
+  expect titles(tab) == ["Unnamed indigo sheet", "Unnamed madder sheet"]
+  expect tab.value("Price, Unnamed indigo sheet") == "" and tab.value("Weight given to feel") == "9"
+
+  tab.type("Sheets that vanish on each trip", "80")
+  tab.click("Restore the samples")
+  tab.click("Replace mine")
+  expect titles(tab) == samples and tab.texts(css(".race .score")) == ["91.0", "86.2", "75.0"]
+}
