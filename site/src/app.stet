@@ -1,6 +1,7 @@
 import widgets/dialog
 import widgets/toasts
 import widgets/tooltips
+import ./views/ledger { Ledger }
 import ./views/losses { Losses }
 import ./views/race { Race }
 import ./views/swatches { Swatches }
@@ -20,6 +21,7 @@ view Page() {
       </div>
       <div class="paper"><section><Weighting/></section></div>
       <div class="paper"><section><Swatches/></section></div>
+      <div class="paper"><section><Ledger/></section></div>
     </main>
     <dialog.ConfirmDialog/>
     <toasts.ToastList/>

@@ -1,4 +1,5 @@
 // All that the owner has entered, and the changes that she can make to it.
+import ./cost { Tariff }
 import ./entry { Figure }
 import ./ranking { Comparison, Priorities }
 import ./samples
@@ -59,3 +60,5 @@ pub fn Book.enter_figure(edit self, thread: Thread, figure: Figure, text: Str) {
 pub fn Book.set_priorities(edit self, priorities: Priorities) {
   @comparison.priorities = priorities
 }
+
+pub fn Book.set_tariff(edit self, tariff: Tariff) { @comparison.tariff = tariff }

@@ -50,9 +50,9 @@ pub fn expected_uses(washes: Washes, loss: Loss) -> Uses {
 }
 
 // Returns the price of a sheet, spread over its uses.
-pub fn purchase_cost(price: Price, uses: Uses) -> Int { price * (million / 100) * million / uses }
+fn purchase_cost(price: Price, uses: Uses) -> Int { price * (million / 100) * million / uses }
 
-pub fn laundering_cost(weight: Weight, tariff: Tariff) -> Int {
+fn laundering_cost(weight: Weight, tariff: Tariff) -> Int {
   weight * (tariff.washing + tariff.drying)
 }
 
@@ -67,6 +67,25 @@ pub fn Cloth.cost_per_use(self, tariff: Tariff, loss: Loss) -> Cost {
   claim result > laundering > 0
 
   purchase_cost(@price, expected_uses(@washes, loss)) + laundering_cost(@weight, tariff)
+}
+
+// What a thousand uses cost, in cents. `wear` is what would be spent on sheets if none were lost,
+// and `losses` is what's spent on top of that.
+pub data Bill { wear: Int, losses: Int, laundering: Int, total: Int }
+
+pub fn cents_per_thousand(cost: Int) -> Int { (cost + 5) / 10 }
+
+// The running totals are rounded, and not the parts, so that the parts add up to the cent.
+pub fn Cloth.bill(self, tariff: Tariff, loss: Loss) -> Bill {
+  claim result.total == cents_per_thousand(@cost_per_use(tariff, loss))
+  claim result.wear + result.losses + result.laundering == result.total
+  claim result.wear > 0 and result.losses >= 0
+
+  proof losses_never_make_a_sheet_cheaper(self, tariff, 0, loss)
+  laundering = cents_per_thousand(laundering_cost(@weight, tariff))
+  without_losses = cents_per_thousand(@cost_per_use(tariff, 0))
+  total = cents_per_thousand(@cost_per_use(tariff, loss))
+  Bill { wear: without_losses - laundering, losses: total - without_losses, laundering, total }
 }
 
 proof fn losses_shorten_life(washes: Int, low: Loss, high: Loss) {

@@ -23,3 +23,8 @@ test "expected uses match the geometric series to a thousandth of a trip" (
   exact = if loss == 0 { F64(washes) } else { (1.0 - (1.0 - share).pow(F64(washes))) / share }
   expect (F64(expected_uses(washes, loss)) / 1e6 - exact).abs() < 0.001
 }
+
+test "losses are charged with what they add to wear" {
+  expect cloth.bill(tariff, 500)
+    == Bill { wear: 400_000, losses: 285_714, laundering: 12_000, total: 697_714 }
+}

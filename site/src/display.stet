@@ -19,8 +19,7 @@ pub fn trips(uses: Uses) -> Text { decimal(rounded(uses, million / 10), 1) }
 // Sheets differ by fractions of a cent a use, so a cost has three places.
 pub fn money(millionths: Int) -> Text { "${decimal(rounded(millionths, 1000), 3)}" }
 
-// Writes what a thousand uses cost, given what one does.
-pub fn per_thousand(millionths: Int) -> Text { "${decimal(rounded(millionths, 10), 2)}" }
+pub fn amount(cents: Int) -> Text { "${decimal(cents, 2)}" }
 
 // Puts points on a scale from 0 to 100.
 pub fn out_of_100(points: Int, priorities: Priorities) -> F64 {
@@ -47,6 +46,6 @@ pub fn series(items: [Text]) -> Text {
 }
 
 expect series(["a"]) == "a" and series(["a", "b", "c"]) == "a, b and c"
-expect per_thousand(1_612_505) == "$1,612.51"
+expect amount(161_251) == "$1,612.51"
 expect decimal(1305, 2) == "13.05" and decimal(7, 0) == "7" and percent(5) == "0.5%"
 expect money(349_499) == "$0.349" and money(999_500) == "$1.000"

@@ -1,5 +1,5 @@
 // Reads the figures that the owner types, and writes them back.
-import ./cost { max_price, max_washes, max_weight }
+import ./cost { max_price, max_rate, max_washes, max_weight }
 import ./display
 import ./sheet { Sheet, top_mark }
 
@@ -29,6 +29,8 @@ pub fn Scale.advice(self) -> Text {
   if @places == 0 { return "Enter a whole number {range}." }
   "Enter a number {range}, with up to {@places} decimals."
 }
+
+pub const rate_scale = Scale { places: 3, most: max_rate }
 
 pub table Figure | label: Str        | scale: Scale {
   price          | "Price"           | Scale { places: 2, most: max_price }

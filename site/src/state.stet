@@ -1,6 +1,6 @@
 // What the page knows, and the ways to change it.
 import ./book { Book }
-import ./cost { Loss }
+import ./cost { Loss, Tariff }
 import ./entry { Figure }
 import ./ranking { Priorities }
 import ./samples
@@ -27,6 +27,7 @@ pub live winners: List<Standing> = if @is_unweighted { [] } else { leaders(@stan
 pub fn set_loss(rate: Loss) { @loss = rate }
 
 pub fn set_priorities(priorities: Priorities) { @book.set_priorities(priorities) }
+pub fn set_tariff(tariff: Tariff) { @book.set_tariff(tariff) }
 pub fn rename(thread: Thread, name: Str) { @book.rename(thread, name) }
 pub fn insert(sheet: Sheet, at: Size? = none) -> Bool { @book.insert(sheet, at: at) }
 pub fn remove(thread: Thread) -> (Sheet, Size)? { @book.remove(thread) }

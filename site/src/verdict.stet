@@ -1,5 +1,5 @@
 // The sentences under the winner.
-import ./cost { Loss }
+import ./cost { Loss, cents_per_thousand }
 import ./display
 import ./handover { as_losses_fall, as_losses_rise }
 import ./ranking { Comparison }
@@ -58,5 +58,6 @@ fn why_safe(comparison: Comparison) -> Str {
 pub fn premium(winner: Standing, standings: [Standing]) -> Text {
   cheapest = standings.filter(rival => rival.cost < winner.cost).min_by(rival => rival.cost)
     else return "No sheet here is cheaper to use."
-  "It costs {display.per_thousand(winner.cost - cheapest.cost)} more for each 1,000 uses than {cheapest.title}, the cheapest."
+  extra = display.amount(cents_per_thousand(winner.cost) - cents_per_thousand(cheapest.cost))
+  "It costs {extra} more for each 1,000 uses than {cheapest.title}, the cheapest."
 }

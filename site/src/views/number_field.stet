@@ -1,6 +1,7 @@
 import ../entry { Scale }
 
-// A ruled line with a label and a number. `on.type` has the text at each key.
+// A ruled line with a label and a number. `on.type` has the text at each key, and `on.finish` has
+// it once the person has pressed Enter or left the field.
 pub view NumberField(
   label: Str,
   full_label: Str,
@@ -8,13 +9,15 @@ pub view NumberField(
   units: Int?,
   prefix: Str = "",
   suffix: Str = "",
+  is_required: Bool = false,
   on.type: Text,
+  on.finish: Text,
 ) {
   // What's typed stays as it is, so that "1." isn't rewritten to "1.00" under the cursor.
   var draft: Text? = none
 
   live text = @draft else units.map(it => scale.write(it)) else ""
-  live is_invalid = not @text.is_blank() and scale.read(@text) is none
+  live is_invalid = (is_required or not @text.is_blank()) and scale.read(@text) is none
 
   <div class="field">
     <label class.blank={@text.is_blank()}>
@@ -31,10 +34,16 @@ pub view NumberField(
           @draft = copy value
           on.type(value)
         }
+        on.change={on.finish(value)}
         on.blur={if not @is_invalid { @draft = none }}
       />
       <span class="unit">{suffix}</span>
     </label>
-    if @is_invalid { <p role="alert">{scale.advice()}</p> }
+    if @is_invalid {
+      <p role="alert">
+        {scale.advice()}
+        if is_required and units is some(kept) { " Until then, it stays at {scale.write(kept)}." }
+      </p>
+    }
   </div>
 }

@@ -1,0 +1,101 @@
+// Where each sheet's cost per use comes from, and the rates for washing and drying.
+import fields
+import extra/data_table
+import ../cost { Bill, Rate, Tariff, Uses, expected_uses }
+import ../display
+import ../entry { rate_scale }
+import ../sheet { Thread }
+import ../standings { Standing }
+import ../state
+import ./number_field { NumberField }
+
+data Line {
+  thread: Thread,
+  title: Text,
+  trips: Uses,
+  wear: Int,
+  losses: Int,
+  laundering: Int,
+  total: Int,
+}
+
+Line is fields.Fields
+
+fn line_for(standing: Standing) -> Line {
+  cloth = standing.figures.cloth
+  trips = expected_uses(cloth.washes, state.loss)
+  Bill { wear, losses, laundering, total } = cloth.bill(state.comparison.tariff, state.loss)
+  Line { thread: standing.thread, title: standing.title, trips, wear, losses, laundering, total }
+}
+
+pub view Ledger() {
+  live columns = [
+    data_table.column("title", "Sheet", cell_class: "wrap"),
+    data_table.column("trips", "Trips made"),
+    data_table.column("wear", "Wearing out"),
+    data_table.column("losses", "Going missing"),
+    data_table.column("laundering", "Washing and drying"),
+    data_table.column("total", "In all"),
+  ]
+  live table = data_table.table(
+    state.standings.map(it => line_for(it)),
+    line => line.thread.name,
+    @columns,
+    default_sort: "total",
+  )
+
+  <header class="leaf-heading">
+    <h2>"Where the money goes"</h2>
+    <p>"The cost of 1,000 uses, with {display.percent(state.loss)} lost on each trip."</p>
+  </header>
+  <Rates key={state.edition}/>
+  <data_table.Table
+    table={@table}
+    label="The cost of 1,000 uses"
+    empty="No sheet is complete yet."
+    class="ledger"
+  >
+    view cell(line, field) {
+      match field {
+        "title" => <span class="sheet thread-{line.thread.name}">{line.title}</span>
+        "trips" => "{display.trips(line.trips)}"
+        "wear" => "{display.amount(line.wear)}"
+        "losses" => "{display.amount(line.losses)}"
+        "laundering" => "{display.amount(line.laundering)}"
+        else => <strong>{display.amount(line.total)}</strong>
+      }
+    }
+  </data_table.Table>
+}
+
+view Rates() {
+  live tariff = state.comparison.tariff
+
+  <div class="rates">
+    <RateField
+      label="Washing costs you"
+      rate={@tariff.washing}
+      on.set={state.set_tariff(Tariff { ..@tariff, washing: value })}
+    />
+    <RateField
+      label="Drying costs you"
+      rate={@tariff.drying}
+      on.set={state.set_tariff(Tariff { ..@tariff, drying: value })}
+    />
+  </div>
+}
+
+// A rate can't be missing, so the old one stands until a good one is finished. If each key counted,
+// a refused "150" would leave behind the 15 that was typed on the way.
+view RateField(label: Str, rate: Rate, on.set: Rate) {
+  <NumberField
+    label={label}
+    full_label={label}
+    scale={rate_scale}
+    units={rate}
+    prefix="$"
+    suffix="per lb"
+    is_required={true}
+    on.finish={if rate_scale.read(value) is some(units) { on.set(units) }}
+  />
+}

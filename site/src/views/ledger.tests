@@ -1,0 +1,36 @@
+import test_tabs { css, open_tab, role }
+
+with test_tabs
+
+test "the ledger splits the cost of a thousand uses, with the cheapest sheet first" {
+  tab = open_tab("/")
+  tab.type("Sheets that vanish on each trip", "20")
+  expect tab.is_visible("The cost of 1,000 uses, with 2.0% lost on each trip.")
+  expect tab.texts(css(".ledger tbody td")).chunks(6).map(cells => cells.join(" | ")) == [
+    "Everyday Muslin | 31.8 | $118.00 | $67.58 | $202.50 | $388.08",
+    "Harbor Percale | 44.6 | $83.64 | $122.72 | $232.50 | $438.86",
+    "Heritage Twill | 49.9 | $45.00 | $225.63 | $262.50 | $533.13",
+  ]
+  tab.click(role(:button, "Wearing out"))
+  expect tab.texts(css(".ledger .sheet")) == ["Heritage Twill", "Harbor Percale", "Everyday Muslin"]
+}
+
+test "both rates are charged by weight" {
+  tab = open_tab("/")
+  tab.type("Sheets that vanish on each trip", "0")
+  tab.type("Washing costs you", "0.3")
+  tab.type("Drying costs you", "0.125")
+  tab.press("enter")
+  expect tab.texts(css(".ledger strong")) == ["$691.75", "$742.39", "$788.75"]
+}
+
+test "washing can't be left out, and the old rate stands" {
+  tab = open_tab("/")
+  totals = tab.texts(css(".ledger strong"))
+  tab.type("Washing costs you", "15")
+  tab.type("Washing costs you", each("", "0", "-1", "150"))
+  tab.press("tab")
+  expect tab.texts(css(".ledger strong")) == totals
+  expect tab.texts(css(".field p"))
+    == ["Enter a number from 0.001 to 20.00, with up to 3 decimals. Until then, it stays at 0.09."]
+}
