@@ -1,6 +1,7 @@
 import widgets/dialog
 import widgets/toasts
 import widgets/tooltips
+import ./state
 import ./views/ledger { Ledger }
 import ./views/losses { Losses }
 import ./views/race { Race }
@@ -15,6 +16,11 @@ view Page() {
       <p>"Is the sturdier sheet worth its price if hotels keep losing it?"</p>
     </header>
     <main>
+      if state.is_unreadable {
+        <p class="alert warning" role="alert">
+          "Your saved sheets couldn’t be read, so these are the samples."
+        </p>
+      }
       <div class="paper spread">
         <section aria-label="The result"><Winner/><Race/></section>
         <section aria-label="Losses"><Losses/></section>

@@ -1,4 +1,5 @@
 // All that the owner has entered, and the changes that she can make to it.
+import json { Json }
 import ./cost { Tariff }
 import ./entry { Figure }
 import ./ranking { Comparison, Priorities }
@@ -7,9 +8,12 @@ import ./sheet { Sheet, Thread }
 
 // The page knows a sheet by its thread, so no two may have the same one.
 pub type Book { pub readonly comparison: Comparison }
+  // allow(slow-guard): With five threads, a repeat turns up by the sixth sheet.
   claim every later, sheet in @comparison.sheets {
     every earlier in 0..later { @comparison.sheets[earlier].thread != sheet.thread }
   }
+
+pub Book is Json
 
 pub fn Book.of_samples() -> Book { Book { comparison: samples.comparison } }
 

@@ -1,6 +1,7 @@
 // What the page knows, and the ways to change it.
+import storage
 import ./book { Book }
-import ./cost { Loss, Tariff }
+import ./cost { Tariff }
 import ./entry { Figure }
 import ./ranking { Priorities }
 import ./samples
@@ -10,13 +11,20 @@ import ./standings { Standing, leaders, standings_at }
 // The slider stops at 10% a trip, by which point a sheet makes ten trips at most.
 pub const slider_end = 100
 
-pub var book = Book.of_samples()
-pub var loss: Loss = samples.loss
+pub type SliderLoss = Int where 0 <= it <= slider_end
 
 // This counts the times that the book has been replaced. Fields are keyed by it, so that they drop
 // any text that was typed into the old one.
 pub var edition = 0
 
+live saved_book = storage.slot("book", Book.of_samples(), on.outside_change: @edition += 1)
+
+// The loss rate has a slot of its own, so that dragging the slider doesn't redo the whole chart.
+live saved_loss = storage.slot<SliderLoss>("loss", samples.loss)
+
+pub live book = @saved_book.value
+pub live is_unreadable = @saved_book.is_unreadable
+pub live loss = @saved_loss.value
 pub live comparison = @book.comparison
 pub live standings = standings_at(@comparison, @loss)
 
@@ -24,25 +32,33 @@ pub live standings = standings_at(@comparison, @loss)
 pub live is_unweighted = @comparison.priorities.total() == 0
 pub live winners: List<Standing> = if @is_unweighted { [] } else { leaders(@standings) }
 
-pub fn set_loss(rate: Loss) { @loss = rate }
+pub fn set_loss(rate: SliderLoss) { @saved_loss.set(rate) }
 
-pub fn set_priorities(priorities: Priorities) { @book.set_priorities(priorities) }
-pub fn set_tariff(tariff: Tariff) { @book.set_tariff(tariff) }
-pub fn rename(thread: Thread, name: Str) { @book.rename(thread, name) }
-pub fn insert(sheet: Sheet, at: Size? = none) -> Bool { @book.insert(sheet, at: at) }
-pub fn remove(thread: Thread) -> (Sheet, Size)? { @book.remove(thread) }
-
-pub fn enter_figure(thread: Thread, figure: Figure, text: Str) {
-  @book.enter_figure(thread, figure, text)
+pub fn set_priorities(priorities: Priorities) {
+  @saved_book.change(it => it.set_priorities(priorities))
 }
 
+pub fn set_tariff(tariff: Tariff) { @saved_book.change(it => it.set_tariff(tariff)) }
+
+pub fn rename(thread: Thread, name: Str) { @saved_book.change(it => it.rename(thread, name)) }
+
+pub fn enter_figure(thread: Thread, figure: Figure, text: Str) {
+  @saved_book.change(it => it.enter_figure(thread, figure, text))
+}
+
+pub fn insert(sheet: Sheet, at: Size? = none) -> Bool {
+  @saved_book.change(it => it.insert(sheet, at: at))
+}
+
+pub fn remove(thread: Thread) -> (Sheet, Size)? { @saved_book.change(it => it.remove(thread)) }
+
 pub fn clear_sheets() {
-  @book.clear_sheets()
+  @saved_book.change(it => it.clear_sheets())
   @edition += 1
 }
 
 pub fn restore_samples() {
-  @book = Book.of_samples()
+  @saved_book.set(Book.of_samples())
   set_loss(samples.loss)
   @edition += 1
 }

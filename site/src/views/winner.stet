@@ -1,8 +1,7 @@
 // The sheet to buy, and how safe its lead is.
-import ../cost { Loss }
 import ../display
 import ../standings { Standing }
-import ../state { slider_end }
+import ../state { SliderLoss, slider_end }
 import ../verdict
 import ./cutting { Cutting }
 
@@ -56,7 +55,7 @@ view Outlook(leader: Standing, subject: Str) {
   live phrases = verdict.outlook(state.comparison, state.loss, leader.at, subject)
 
   // The button is about to be rewritten, so the slider takes over the focus.
-  fn try_rate(rate: Loss) {
+  fn try_rate(rate: SliderLoss) {
     state.set_loss(rate)
     Window.focus("loss")
   }

@@ -1,0 +1,58 @@
+import test_tabs { css, open_tab }
+
+with test_tabs
+
+const slider = "Sheets that vanish on each trip"
+const unreadable = "Your saved sheets couldn’t be read, so these are the samples."
+
+test "everything that was entered is there after a reload" {
+  tab = open_tab("/")
+  tab.type("Name of the moss sheet", "Thrifty")
+  tab.type("Price, Thrifty", "4.25")
+  tab.type("Feel, Harbor Percale", "")
+  tab.type("Drying costs you", "0.11")
+  tab.type("Weight given to feel", "0")
+  tab.type(slider, "33")
+  before = tab.screen()
+  tab.reload()
+  expect tab.screen() == before and tab.value("Price, Thrifty") == "4.25"
+}
+
+test "two tabs keep each other's changes" {
+  (first, second) = (open_tab("/"), open_tab("/"))
+  first.type("Price, Heritage Twill", "oops")
+  second.type("Price, Heritage Twill", "11")
+  expect first.value("Price, Heritage Twill") == "11.00"
+  first.click("Remove Harbor Percale")
+  second.type("Feel, Everyday Muslin", "6")
+  first.click("Undo")
+  expect first.value("Feel, Everyday Muslin") == "6"
+  expect second.value("Price, Harbor Percale") == "9.20"
+}
+
+test "a saved book that breaks a rule is set aside, and the page says so" {
+  tab = open_tab("/")
+  tab.type("Price, Heritage Twill", "11")
+  expect not tab.is_visible(unreadable)
+  saved = tab.stored(:local, "book") else ""
+  (good, bad) = each((`"washing":90`, `"washing":0`), ("madder", "indigo"), ("[", ""))
+  tab.store(:local, "book", saved.replace(good, bad))
+  tab.store(:local, "loss", "101")
+  tab.reload()
+  expect tab.is_visible(unreadable)
+  expect tab.value("Price, Heritage Twill") == "13.50" and tab.value(slider) == "5"
+}
+
+test "the page still works when nothing can be saved" {
+  tab = open_tab("/")
+  tab.set_storage_full(true)
+  tab.type("Washes survived, Regent Sateen", "140")
+  tab.type("Feel, Harbor Percale", "")
+  tab.type(slider, "60")
+  expect tab.texts(css(".ticket")) == ["2nd place", "Incomplete", "1st place", "3rd place"]
+}
+
+test "random clicking and typing never breaks the page" {
+  set_time_limit(120s)
+  open_tab("/").run_random_steps(150)
+}
