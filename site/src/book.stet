@@ -5,9 +5,10 @@ import ./entry { Figure }
 import ./ranking { Comparison, Priorities }
 import ./samples
 import ./sheet { Sheet, Thread }
+import ./units { Units }
 
 // The page knows a sheet by its thread, so no two may have the same one.
-pub type Book { pub readonly comparison: Comparison }
+pub type Book { pub readonly comparison: Comparison, pub readonly units: Units = Units {} }
   // allow(slow-guard): With five threads, a repeat turns up by the sixth sheet.
   claim every later, sheet in @comparison.sheets {
     every earlier in 0..later { @comparison.sheets[earlier].thread != sheet.thread }
@@ -66,3 +67,5 @@ pub fn Book.set_priorities(edit self, priorities: Priorities) {
 }
 
 pub fn Book.set_tariff(edit self, tariff: Tariff) { @comparison.tariff = tariff }
+
+pub fn Book.set_units(edit self, units: Units) { @units = units }

@@ -15,10 +15,10 @@ pub const max_washes = 999
 pub const max_rate = 20_000
 
 pub type Price = Int where 1 <= it <= max_price    // In cents.
-pub type Weight = Int where 1 <= it <= max_weight  // In thousandths of a pound.
+pub type Weight = Int where 1 <= it <= max_weight  // In thousandths of a pound or a kilogram.
 pub type Washes = Int where 1 <= it <= max_washes
 
-// In thousandths of a dollar for each pound. It can't be zero, so laundering is never left out.
+// In tenths of a cent for each unit of weight. It can't be zero, so laundering is never left out.
 pub type Rate = Int where 1 <= it <= max_rate
 pub data Tariff { washing: Rate, drying: Rate }
 

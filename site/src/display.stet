@@ -1,6 +1,7 @@
 // How numbers are written on the page.
 import ./cost { Loss, Uses, million }
 import ./ranking { Priorities }
+import ./units { Currency }
 
 // Writes a count of small units as a decimal, so that 1350 with two places is "13.50".
 pub fn decimal(units: Int, places: Size) -> Text {
@@ -17,9 +18,11 @@ pub fn percent(loss: Loss) -> Text { "{decimal(loss, 1)}%" }
 pub fn trips(uses: Uses) -> Text { decimal(rounded(uses, million / 10), 1) }
 
 // Sheets differ by fractions of a cent a use, so a cost has three places.
-pub fn money(millionths: Int) -> Text { "${decimal(rounded(millionths, 1000), 3)}" }
+pub fn cost_of_a_use(millionths: Int, currency: Currency) -> Text {
+  "{currency.sign}{decimal(rounded(millionths, 1000), 3)}"
+}
 
-pub fn amount(cents: Int) -> Text { "${decimal(cents, 2)}" }
+pub fn money(cents: Int, currency: Currency) -> Text { "{currency.sign}{decimal(cents, 2)}" }
 
 // Puts points on a scale from 0 to 100.
 pub fn out_of_100(points: Int, priorities: Priorities) -> F64 {
@@ -46,6 +49,6 @@ pub fn series(items: [Text]) -> Text {
 }
 
 expect series(["a"]) == "a" and series(["a", "b", "c"]) == "a, b and c"
-expect amount(161_251) == "$1,612.51"
+expect money(161_251, :dollars) == "$1,612.51"
 expect decimal(1305, 2) == "13.05" and decimal(7, 0) == "7" and percent(5) == "0.5%"
-expect money(349_499) == "$0.349" and money(999_500) == "$1.000"
+expect cost_of_a_use(349_499, :dollars) == "$0.349" and cost_of_a_use(999_500, :euros) == "€1.000"

@@ -2,6 +2,7 @@
 import ./cost { max_price, max_rate, max_washes, max_weight }
 import ./display
 import ./sheet { Sheet, top_mark }
+import ./units { Currency }
 
 // What a field takes: from 1 to `most` small units, typed with up to `places` decimal places.
 pub data Scale { places: Size, most: Int }
@@ -10,12 +11,20 @@ pub data Scale { places: Size, most: Int }
 pub fn Scale.read(self, text: Str) -> Int? {
   claim if result is some(units) { 1 <= units <= @most }
 
-  typed = text.trim().replace(",", ".")
-  (whole, after_point) = (typed.strip_prefix("$") else typed).cut('.')
+  typed = without_currency_sign(text.trim()).replace(",", ".")
+  (whole, after_point) = typed.cut('.')
   fraction = after_point else ""
   if fraction.size > @places { return none }
   units = try "{whole}{fraction.pad_end(@places, fill: '0')}".parse_digits(10)
   if 1 <= units <= @most { Int(units) } else { none }
+}
+
+fn without_currency_sign(text: Str) -> Str {
+  for currency in Currency.all {
+    if text.strip_prefix(currency.sign) is some(rest) { return rest }
+  }
+
+  text
 }
 
 // A third decimal place is only written if it's needed.

@@ -1,5 +1,6 @@
 test "a price is read however it's usually written" {
-  expect Figure.price.scale.read(each("12.5", "12.50", " $12.50 ", "12,50", "012.5")) == 1250
+  expect Figure.price.scale.read(each("12.5", "12.50", " $12.50 ", "12,50", "€12,50", "012.5"))
+    == 1250
   expect Figure.price.scale.read("12.") == 1200
   expect Figure.price.scale.read(".05") == 5
 }

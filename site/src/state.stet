@@ -7,6 +7,7 @@ import ./ranking { Priorities }
 import ./samples
 import ./sheet { Sheet, Thread }
 import ./standings { Standing, leaders, standings_at }
+import ./units { Units }
 
 // The slider stops at 10% a trip, by which point a sheet makes ten trips at most.
 pub const slider_end = 100
@@ -26,6 +27,7 @@ pub live book = @saved_book.value
 pub live is_unreadable = @saved_book.is_unreadable
 pub live loss = @saved_loss.value
 pub live comparison = @book.comparison
+pub live currency = @book.units.currency
 pub live standings = standings_at(@comparison, @loss)
 
 // With nothing weighted, every sheet ties, and none of them has won anything.
@@ -39,6 +41,8 @@ pub fn set_priorities(priorities: Priorities) {
 }
 
 pub fn set_tariff(tariff: Tariff) { @saved_book.change(it => it.set_tariff(tariff)) }
+
+pub fn set_units(units: Units) { @saved_book.change(it => it.set_units(units)) }
 
 pub fn rename(thread: Thread, name: Str) { @saved_book.change(it => it.rename(thread, name)) }
 

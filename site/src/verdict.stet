@@ -4,6 +4,7 @@ import ./display
 import ./handover { as_losses_fall, as_losses_rise }
 import ./ranking { Comparison }
 import ./standings { Standing, leaders, standings_at }
+import ./units { Currency }
 
 // A rate is kept apart from the words round it, so that the page can make it a button.
 pub type Phrase = words(Text) | rate(Loss)
@@ -55,9 +56,10 @@ fn why_safe(comparison: Comparison) -> Str {
 }
 
 // Says what the owner pays for preferring the winner to the sheet that's cheapest to use.
-pub fn premium(winner: Standing, standings: [Standing]) -> Text {
+pub fn premium(winner: Standing, standings: [Standing], currency: Currency) -> Text {
   cheapest = standings.filter(rival => rival.cost < winner.cost).min_by(rival => rival.cost)
     else return "No sheet here is cheaper to use."
-  extra = display.amount(cents_per_thousand(winner.cost) - cents_per_thousand(cheapest.cost))
-  "It costs {extra} more for each 1,000 uses than {cheapest.title}, the cheapest."
+  extra = cents_per_thousand(winner.cost) - cents_per_thousand(cheapest.cost)
+  amount = if extra == 0 { "a trifle" } else { display.money(extra, currency) }
+  "It costs {amount} more for each 1,000 uses than {cheapest.title}, the cheapest."
 }

@@ -60,7 +60,11 @@ view Plot(lines: [Curve], measure: Measure) {
       for i, tick in @axis.ticks() key i {
         <div class="gridline" style.top="{@axis.depth(tick)}%">
           <span>
-            if measure is :cost { "${tick.to_fixed(2)}" } else { {tick.to_fixed(0)} }
+            if measure is :cost {
+              "{state.currency.sign}{tick.to_fixed(2)}"
+            } else {
+              {tick.to_fixed(0)}
+            }
           </span>
         </div>
       }

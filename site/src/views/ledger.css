@@ -1,4 +1,4 @@
-.rates { display: grid; grid-template-columns: repeat(auto-fill, minmax(16rem, 1fr)); gap: 0 2.5rem }
+.rates { display: grid; grid-template-columns: repeat(auto-fit, minmax(min(19rem, 100%), 1fr)); gap: 0.4rem 2rem }
 
 .ledger {
   --background: var(--paper);

@@ -8,6 +8,7 @@ import ../sheet { Thread }
 import ../standings { Standing }
 import ../state
 import ./number_field { NumberField }
+import ./unit_picker { UnitPicker }
 
 data Line {
   thread: Thread,
@@ -59,10 +60,10 @@ pub view Ledger() {
       match field {
         "title" => <span class="sheet thread-{line.thread.name}">{line.title}</span>
         "trips" => "{display.trips(line.trips)}"
-        "wear" => "{display.amount(line.wear)}"
-        "losses" => "{display.amount(line.losses)}"
-        "laundering" => "{display.amount(line.laundering)}"
-        else => <strong>{display.amount(line.total)}</strong>
+        "wear" => "{display.money(line.wear, state.currency)}"
+        "losses" => "{display.money(line.losses, state.currency)}"
+        "laundering" => "{display.money(line.laundering, state.currency)}"
+        else => <strong>{display.money(line.total, state.currency)}</strong>
       }
     }
   </data_table.Table>
@@ -82,6 +83,7 @@ view Rates() {
       rate={@tariff.drying}
       on.set={state.set_tariff(Tariff { ..@tariff, drying: value })}
     />
+    <UnitPicker/>
   </div>
 }
 
@@ -93,8 +95,8 @@ view RateField(label: Str, rate: Rate, on.set: Rate) {
     full_label={label}
     scale={rate_scale}
     units={rate}
-    prefix="$"
-    suffix="per lb"
+    prefix={state.currency.sign}
+    suffix="per {state.book.units.weight.name}"
     is_required={true}
     on.finish={if rate_scale.read(value) is some(units) { on.set(units) }}
   />

@@ -40,7 +40,7 @@ view Runner(standing: Standing) {
     if state.is_unweighted { "–" } else { {display.ordinal(standing.place)} }
   </span>
   <span class="title">{standing.title}</span>
-  <span class="cost">"{display.money(standing.cost)} a use"</span>
+  <span class="cost">"{display.cost_of_a_use(standing.cost, state.currency)} a use"</span>
   <span class="score">{display.score(standing.score.total(), @priorities)}</span>
   <span class="bar">
     <i class="for-cost" style.width="{display.out_of_100(standing.score.cost, @priorities)}%"></i>

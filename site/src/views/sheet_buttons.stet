@@ -60,7 +60,7 @@ action start_afresh() {
 action bring_back_samples() {
   skip if running
 
-  detail = "The samples will take the place of your sheets, weights and rates."
+  detail = "The samples will take the place of your sheets, weights, rates and units."
   if await dialog.confirm(
     "Go back to the samples?",
     detail: detail,

@@ -2,9 +2,10 @@
 import ../cost { expected_uses }
 import ../display
 import ../entry { Figure, missing_figures }
-import ../sheet { Sheet }
+import ../sheet { Sheet, top_mark }
 import ../standings { Standing }
 import ../state
+import ../units { WeightUnit }
 import ./cutting { Cutting }
 import ./number_field { NumberField }
 import ./sheet_buttons { AddSheet, RemoveSheet, StartOver }
@@ -54,8 +55,8 @@ view Swatch(sheet: Sheet) {
         full_label="{figure.label}, {sheet.title()}"
         scale={figure.scale}
         units={figure.get(sheet)}
-        prefix={if figure is :price { "$" } else { "" }}
-        suffix={suffix(figure)}
+        prefix={if figure is :price { state.currency.sign } else { "" }}
+        suffix={suffix(figure, state.book.units.weight)}
         on.type={state.enter_figure(sheet.thread, figure, value)}
       />
     }
@@ -64,17 +65,19 @@ view Swatch(sheet: Sheet) {
   </article>
 }
 
-table suffix(figure: Figure) -> Str {
-  :price or :washes => ""
-  :weight           => "lb"
-  :feel or :ironing => "of 10"
+fn suffix(figure: Figure, weight_unit: WeightUnit) -> Text {
+  match figure {
+    :price | :washes => ""
+    :weight => weight_unit.name
+    :feel | :ironing => "of {top_mark}"
+  }
 }
 
 view Outcome(standing: Standing) {
   live uses = expected_uses(standing.figures.cloth.washes, state.loss)
 
   <p class="outcome">
-    <strong>"{display.money(standing.cost)} a use"</strong>
+    <strong>"{display.cost_of_a_use(standing.cost, state.currency)} a use"</strong>
     " over {display.trips(@uses)} trips, at {display.percent(state.loss)} lost"
   </p>
 }

@@ -18,7 +18,7 @@ pub view Winner() {
         <Heading label="The sheet to buy" title={winner.title}/>
         <div class="reasons">
           <Outlook leader={winner} subject="It"/>
-          <p class="premium">{verdict.premium(winner, state.standings)}</p>
+          <p class="premium">{verdict.premium(winner, state.standings, state.currency)}</p>
         </div>
       }
       else => {
