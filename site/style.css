@@ -52,6 +52,7 @@ main { display: grid; grid-template-columns: minmax(0, 1fr); gap: 1.5rem; paddin
 
 .masthead h1 { font-size: clamp(1.25rem, 5vw, 1.7rem); font-weight: normal; letter-spacing: 0.16em; text-transform: uppercase }
 .masthead p { font-style: italic }
+.colophon { margin-top: 2rem; color: var(--gilt); font-size: 0.95rem; font-style: italic; text-align: center }
 
 /* The shadows are the edges of the leaves underneath. */
 .paper {
@@ -59,6 +60,8 @@ main { display: grid; grid-template-columns: minmax(0, 1fr); gap: 1.5rem; paddin
   background: var(--paper);
   box-shadow: 0 2px 0 #d5c8a5, 0 3px 0 var(--paper), 0 5px 0 #c4b591, 0 12px 24px #0007;
 }
+
+dialog, .toast { background: var(--paper) }
 
 .paper > section { display: flex; flex-direction: column; gap: 0.9rem; padding: 1.4rem clamp(1rem, 3vw, 2.25rem) }
 
@@ -123,6 +126,14 @@ input[type="range"]::-moz-range-thumb {
 
 @media screen and (max-width: 54rem) {
   .spread { grid-template-columns: minmax(0, 1fr) }
-  .spread > :first-child { background: none }
-  .spread > :last-child { border-top: 1px solid var(--rule); background: none }
+  .spread > :first-child { border-top: 1px solid var(--rule); background: none }
+
+  /* The slider goes on top, where a longer sentence can't push it out from under a finger. */
+  .spread > :last-child { order: -1; padding-bottom: 0.8rem; background: none }
+}
+
+@media print {
+  body { background: none }
+  .masthead, .colophon { color: inherit }
+  .paper { box-shadow: none; break-inside: avoid; print-color-adjust: exact }
 }

@@ -4,6 +4,7 @@ import widgets/tooltips
 import ./state
 import ./views/ledger { Ledger }
 import ./views/losses { Losses }
+import ./views/method { Method }
 import ./views/race { Race }
 import ./views/swatches { Swatches }
 import ./views/weighting { Weighting }
@@ -27,8 +28,11 @@ view Page() {
       </div>
       <div class="paper"><section><Weighting/></section></div>
       <div class="paper"><section><Swatches/></section></div>
-      <div class="paper"><section><Ledger/></section></div>
+      <div class="paper"><section><Ledger/><Method/></section></div>
     </main>
+    <footer class="colophon">
+      "The sample sheets are invented. What you enter stays in this browser."
+    </footer>
     <dialog.ConfirmDialog/>
     <toasts.ToastList/>
     <tooltips.Tooltips/>

@@ -36,7 +36,7 @@ pub fn curves(sweep: [List<Standing>], measure: Measure, priorities: Priorities)
     }
   }
 
-  by_thread.values()
+  by_thread.values().sorted_by(curve => Int(curve.thread))
 }
 
 // An axis runs from `first * step` to `last * step`.

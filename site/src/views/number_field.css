@@ -34,6 +34,6 @@ input {
 }
 
 label:hover input, input:focus { background: #fffdf6 }
-label.blank input { background: #fbe7a6 }
+label.blank input { margin-inline: 0.2rem; background: #fbe7a6 }
 label input[aria-invalid="true"] { background: var(--destructive-soft); color: var(--destructive) }
 p { padding-top: 0.2rem; color: var(--destructive); font-size: 0.85rem }

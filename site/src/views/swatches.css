@@ -39,3 +39,8 @@
 
 .outcome { margin-top: 0.6rem; color: var(--muted-foreground); font-size: 0.9rem }
 .outcome strong { display: block; color: var(--foreground); font-size: 1.3rem; font-weight: normal }
+
+/* On a phone, the swatches stay side by side and are leafed through. */
+@media screen and (max-width: 34rem) {
+  .swatches { grid: auto / auto-flow 12.5rem; margin-inline: -1rem; padding: 0.4rem 1rem; overflow-x: auto }
+}

@@ -11,7 +11,7 @@
 hgroup { grid-area: heading; align-self: center }
 h2 { font-size: 2.4rem; font-weight: normal; line-height: 1.15 }
 
-/* There's room for the longest sentences, so that the slider doesn't move while it's dragged. */
+/* There's room for a long sentence, so that the standings keep still as it changes. */
 .reasons { grid-area: reasons; display: grid; align-content: start; gap: 0.45rem; min-height: 8rem }
 .outlook { font-size: 1.125rem }
 .premium { color: var(--muted-foreground); font-size: 0.95rem; font-style: italic }

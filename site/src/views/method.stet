@@ -1,0 +1,29 @@
+// How the figures are worked out, for a reader who wants to check them.
+pub view Method() {
+  <div class="method">
+    <div>
+      <h3 class="eyebrow">"Working life"</h3>
+      <p>
+        "A sheet goes out once for each wash that it survives, unless it vanishes first. "
+        "At 2% lost a trip, one that’s good for 300 washes makes about 50 trips on average, "
+        "and one that’s good for 50 still makes 32."
+      </p>
+    </div>
+    <div>
+      <h3 class="eyebrow">"The cost of a use"</h3>
+      <p>
+        "The price is spread over those trips. Each trip also pays for washing and drying, "
+        "by weight, so a heavy sheet costs a little more every time it goes out, "
+        "however long it lasts."
+      </p>
+    </div>
+    <div>
+      <h3 class="eyebrow">"The score"</h3>
+      <p>
+        "The cheapest sheet to use gets 100 for cost, and one that costs twice as much gets 50. "
+        "A mark of 7 gets 70. The score is the average of the three, by your weights, "
+        "and is compared before it’s rounded."
+      </p>
+    </div>
+  </div>
+}
