@@ -75,3 +75,20 @@ test "on a phone, the slider stays under the finger as the winner changes" {
 
   expect tops.min() == tops.max()
 }
+
+test "five long-lived sheets that tie at every rate, which is the most work the page can have" {
+  tab = open_tab("/")
+  tab.click("Add a sheet")
+  figures = [
+    ("Washes survived", "999"), ("Price", "999.99"), ("Weight", "20"), ("Feel", "10"),
+    ("Ease of ironing", "10"),
+  ]
+  for title in tab.texts(css(".race .title")) {
+    for (label, text) in figures { tab.type("{label}, {title}", text) }
+  }
+
+  expect tab.texts(css(".race .cost")) == List.filled(5, Text("$8.034 a use"))
+  tab.type(slider, "100")
+  expect tab.texts(css(".race .cost")) == List.filled(5, Text("$102.999 a use"))
+  expect tab.texts(css(".outlook")).count(it => it.ends_with("at every loss rate.")) == 5
+}

@@ -32,6 +32,13 @@ spec fn uses_left(washes: Int, loss: Loss) -> Int {
   million + uses_left(washes - 1, loss) * (total_loss - loss) / total_loss
 }
 
+proof fn life_levels_off(from: Int, washes: Int, loss: Loss) {
+  require 1 <= from <= washes and uses_left(from + 1, loss) == uses_left(from, loss)
+  claim uses_left(washes, loss) == uses_left(from, loss)
+
+  if washes > from { life_levels_off(from, washes - 1, loss) }
+}
+
 // Returns how many trips a sheet makes on average before it wears out or vanishes.
 pub fn expected_uses(washes: Washes, loss: Loss) -> Uses {
   claim result == uses_left(washes, loss)
@@ -43,7 +50,14 @@ pub fn expected_uses(washes: Washes, loss: Loss) -> Uses {
     invariant uses == uses_left(counted, loss) and million <= uses <= counted * million
     invariant if loss == 0 { uses == counted * million }
 
-    uses = million + uses * (total_loss - loss) / total_loss
+    more = million + uses * (total_loss - loss) / total_loss
+    if more == uses {
+      // The sheet is sure to be lost by now, so the washes that it has left add nothing.
+      proof life_levels_off(counted, washes, loss)
+      return uses
+    }
+
+    uses = more
   }
 
   uses

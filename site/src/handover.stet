@@ -3,29 +3,40 @@
 import ./cost { Loss, total_loss }
 import ./ranking { Comparison }
 
-pub fn is_first(comparison: Comparison, at: Size, loss: Loss) -> Bool {
-  comparison.places(loss).get(at) is some(some(1))
+// Every sheet's place at every loss rate. It's worked out once, so that moving the slider is cheap.
+pub type Forecast { pub readonly comparison: Comparison, places: List<List<Int?>> }
+  claim @places.size == total_loss + 1
+  claim every loss in 0..=total_loss { @places[loss] == @comparison.places(loss) }
+
+pub fn Forecast.new(comparison: Comparison) -> Forecast {
+  claim result.comparison == comparison
+
+  Forecast { comparison, places: List.filled_by(total_loss + 1, loss => comparison.places(loss)) }
 }
 
+spec fn Forecast.is_first(self, at: Size, loss: Loss) -> Bool { @comparison.places(loss)[at] == 1 }
+
 // Returns the lowest rate above `loss` at which the sheet at position `at` isn't first.
-pub fn as_losses_rise(comparison: Comparison, at: Size, loss: Loss) -> Loss? {
-  claim if result is some(found) { found > loss and not is_first(comparison, at, found) }
-  claim every rate in loss + 1..(result else (total_loss + 1)) { is_first(comparison, at, rate) }
+pub fn Forecast.as_losses_rise(self, at: Size, loss: Loss) -> Loss? {
+  require at < @comparison.sheets.size
+  claim if result is some(found) { found > loss and not @is_first(at, found) }
+  claim every rate in loss + 1..(result else (total_loss + 1)) { @is_first(at, rate) }
 
   for higher in loss + 1..=total_loss {
-    if not is_first(comparison, at, higher) { return higher }
+    if @places[higher][at] != 1 { return higher }
   }
 
   none
 }
 
 // Returns the highest rate below `loss` at which the sheet at position `at` isn't first.
-pub fn as_losses_fall(comparison: Comparison, at: Size, loss: Loss) -> Loss? {
-  claim if result is some(found) { found < loss and not is_first(comparison, at, found) }
-  claim every rate in (result else -1) + 1..loss { is_first(comparison, at, rate) }
+pub fn Forecast.as_losses_fall(self, at: Size, loss: Loss) -> Loss? {
+  require at < @comparison.sheets.size
+  claim if result is some(found) { found < loss and not @is_first(at, found) }
+  claim every rate in (result else -1) + 1..loss { @is_first(at, rate) }
 
   for lower in reverse 0..loss {
-    if not is_first(comparison, at, lower) { return lower }
+    if @places[lower][at] != 1 { return lower }
   }
 
   none

@@ -3,6 +3,7 @@ import storage
 import ./book { Book }
 import ./cost { Tariff }
 import ./entry { Figure }
+import ./handover { Forecast }
 import ./ranking { Priorities }
 import ./samples
 import ./sheet { Sheet, Thread }
@@ -28,6 +29,7 @@ pub live is_unreadable = @saved_book.is_unreadable
 pub live loss = @saved_loss.value
 pub live comparison = @book.comparison
 pub live currency = @book.units.currency
+pub live forecast = Forecast(@comparison)
 pub live standings = standings_at(@comparison, @loss)
 
 // With nothing weighted, every sheet ties, and none of them has won anything.

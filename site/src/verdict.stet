@@ -1,7 +1,7 @@
 // The sentences under the winner.
 import ./cost { Loss, cents_per_thousand }
 import ./display
-import ./handover { as_losses_fall, as_losses_rise }
+import ./handover { Forecast }
 import ./ranking { Comparison }
 import ./standings { Standing, leaders, standings_at }
 import ./units { Currency }
@@ -10,8 +10,9 @@ import ./units { Currency }
 pub type Phrase = words(Text) | rate(Loss)
 
 // Says at what loss rates a leader would give up first place. `subject` is what to call it.
-pub fn outlook(comparison: Comparison, loss: Loss, at: Size, subject: Str) -> List<Phrase> {
-  match (as_losses_rise(comparison, at, loss), as_losses_fall(comparison, at, loss)) {
+pub fn outlook(forecast: Forecast, loss: Loss, at: Size, subject: Str) -> List<Phrase> {
+  comparison = forecast.comparison
+  match (forecast.as_losses_rise(at, loss), forecast.as_losses_fall(at, loss)) {
     (some(higher), some(lower)) => [
       :words(
         "{subject} would give up first place to {heirs(comparison, higher)} if losses rose to "

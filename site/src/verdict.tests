@@ -3,7 +3,7 @@ import ./ranking { Priorities }
 import ./sheet { Sheet }
 
 fn said(comparison: Comparison, at: Size = 0) -> Text {
-  outlook(comparison, 0, at, "It")
+  outlook(Forecast(comparison), 0, at, "It")
     .map(phrase => match phrase {
       :words(text) => text
       :rate(rate) => display.percent(rate)

@@ -52,7 +52,7 @@ view NoWinner() {
 }
 
 view Outlook(leader: Standing, subject: Str) {
-  live phrases = verdict.outlook(state.comparison, state.loss, leader.at, subject)
+  live phrases = verdict.outlook(state.forecast, state.loss, leader.at, subject)
 
   // The button is about to be rewritten, so the slider takes over the focus.
   fn try_rate(rate: SliderLoss) {
