@@ -72,5 +72,8 @@ view Outlook(leader: Standing, subject: Str) {
         :rate(rate) => <strong>{display.percent(rate)}</strong>
       }
     }
+    if @phrases.any(phrase => phrase is :rate(rate) and rate > slider_end) {
+      " The slider stops at {display.percent(slider_end)}."
+    }
   </p>
 }

@@ -35,3 +35,15 @@ test "the winner's cost is set against the cheapest" {
   tab.type(slider, "0")
   expect tab.texts(css(".premium")) == ["No sheet here is cheaper to use."]
 }
+
+test "a rate that's past the end of the slider is given too, but can't be pressed" {
+  tab = open_tab("/")
+  expect tab.count(css(".outlook button")) == 1
+  tab.type("Price, Heritage Twill", "9")
+  expect tab.texts(css(".outlook")) == ["It keeps first place at every loss rate."]
+  tab.type("Price, Heritage Twill", "9.50")
+  expect tab.count(css(".outlook button")) == 0
+  expect tab.texts(css(".outlook")) == [
+    "It would give up first place to Everyday Muslin if losses rose to 19.2% a trip. The slider stops at 10.0%.",
+  ]
+}
