@@ -1,4 +1,4 @@
-// The promises about the ranking that compare two sheets or two rankings. Nothing here runs.
+// The promises about the ranking as a whole. Nothing here runs.
 import ./cost { Loss, million }
 import ./ranking { Comparison, Priorities, lowest }
 import ./sheet { Sheet }
@@ -60,4 +60,14 @@ pub proof fn an_incomplete_sheet_changes_no_other_score(
   require a.priorities == b.priorities and a.tariff == b.tariff
   require added.has_gap() and b.sheets == a.sheets + [added]
   claim every at in 0..a.sheets.size { b.scores(loss)[at] == a.scores(loss)[at] }
+}
+
+pub proof fn a_complete_sheet_means_a_first_place(comparison: Comparison, loss: Loss) {
+  require any sheet in comparison.sheets { not sheet.has_gap() }
+  claim any place in comparison.places(loss) { place == 1 }
+
+  spec scores = comparison.scores(loss)
+  spec totals = scores.map(score => score?.total() else -1)
+  spec best = totals.find(totals.max() else -1) else 0
+  prove comparison.places(loss)[best] == 1
 }

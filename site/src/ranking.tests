@@ -1,4 +1,6 @@
+import ./cost { Cloth }
 import ./fixtures { cheap, compare, sturdy }
+import ./sheet { Figures }
 
 test "each part of a score is its mark times its weight" {
   comparison = compare([sturdy, cheap], Priorities { cost: 5, feel: 3, ironing: 2 })
@@ -23,6 +25,41 @@ test "an incomplete sheet has no place, and doesn't set the cost to beat" {
   bargain = Sheet { ..sturdy, price: 1, ironing: none }
   expect compare([bargain, cheap]).places(0) == [none, 1]
   expect compare([bargain, cheap]).scores(0)[1] == compare([cheap]).scores(0)[0]
+}
+
+// The cost of a use in floating point, written from the page's own explanation.
+fn modeled_cost(figures: Figures, tariff: Tariff, loss: Loss) -> F64 {
+  var trips = 0.0, still_here = 1.0
+  for _ in 0..figures.cloth.washes {
+    trips += still_here
+    still_here *= 1.0 - F64(loss) / 1000.0
+  }
+
+  rate = F64(tariff.washing + tariff.drying) / 1000.0
+  F64(figures.cloth.price) / 100.0 / trips + F64(figures.cloth.weight) / 1000.0 * rate
+}
+
+fn sheet_with(figures: Figures) -> Sheet {
+  Figures { cloth: Cloth { price, weight, washes }, feel, ironing } = figures
+  Sheet { thread: :indigo, price, weight, washes, feel, ironing }
+}
+
+test "costs and scores match a plain model" (
+  all: List<Figures>,
+  tariff: Tariff,
+  priorities: Priorities,
+  loss: Loss,
+) {
+  comparison = Comparison { sheets: all.map(sheet_with), tariff, priorities }
+  costs = comparison.costs(loss).map(cost => F64(cost else 0) / 1e6)
+  totals = comparison.scores(loss).map(earned => F64(earned?.total() else 0) / 1e6)
+  for at, figures in all {
+    // A cost is cut to a millionth, and the trips are too at each wash.
+    expect (costs[at] - modeled_cost(figures, tariff, loss)).abs() <= 1e-6 * (1.0 + costs[at])
+    expected = F64(priorities.cost) * (costs.min() else 0.0) / costs[at]
+      + F64(priorities.feel * figures.feel + priorities.ironing * figures.ironing) / 10.0
+    expect (totals[at] - expected).abs() <= 1e-6
+  }
 }
 
 test "the order of entry makes no difference" (comparison: Comparison, loss: Loss) {

@@ -24,6 +24,9 @@ pub fn standings_at(comparison: Comparison, loss: Loss) -> List<Standing> {
       and standing.thread == sheets[standing.at].thread
       and not sheets[standing.at].has_gap()
       and comparison.places(loss)[standing.at] == standing.place
+      and comparison.scores(loss)[standing.at] == standing.score
+      and sheets[standing.at].figures() == standing.figures
+      and standing.cost == standing.figures.cloth.cost_per_use(comparison.tariff, loss)
   }
 
   costs = comparison.costs(loss)
