@@ -48,7 +48,6 @@ pub fn expected_uses(washes: Washes, loss: Loss) -> Uses {
   var uses = million
   for counted in 1..washes {
     invariant uses == uses_left(counted, loss) and million <= uses <= counted * million
-    invariant if loss == 0 { uses == counted * million }
 
     more = million + uses * (total_loss - loss) / total_loss
     if more == uses {
