@@ -24,3 +24,10 @@ test "two sheets that take the lead together are both named" {
   expect said(compare([cheap, sturdy, Sheet { ..cheap, name: "Twin" }]), at: 1)
     == "It would give up first place to Cheap and Twin if losses rose to 1.7% a trip."
 }
+
+test "a premium that rounds to nothing isn't given as $0.00" {
+  rival = standings_at(compare([sturdy]), 0)[0]
+  winner = Standing { ..rival, title: "Winner", cost: rival.cost + 1 }
+  expect premium(winner, [winner, rival], :dollars)
+    == "It costs a trifle more for each 1,000 uses than Sturdy, the cheapest."
+}

@@ -38,6 +38,9 @@ test "the plumb line and its knots follow the slider" {
   expect tab.attribute(css(".plumb-line"), "style") == "left: 70%;"
   knot = tab.attribute(css(".knot.thread-moss"), "style") else ""
   expect knot.contains("left: 70%;") and knot.contains("top: 62.5%;")
+
+  // The twill scores 68.95 here.
+  expect (tab.attribute(css(".knot.thread-indigo"), "style") else "").contains("top: 77.6")
 }
 
 test "the ribbon shows who wins at each rate" {

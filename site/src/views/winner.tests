@@ -23,6 +23,8 @@ test "pressing a rate in the sentence moves the slider there" {
   tab.click("4.8%")
   expect tab.value(slider) == "48" and tab.is_focused(slider)
   expect tab.texts(css(".winner h2")) == ["Everyday Muslin"]
+  expect tab.count(css(".winner .cutting.thread-moss")) == 1
+  expect tab.count(css(".ticket.won")) == 1 and tab.count(css(".thread-moss .ticket.won")) == 1
   expect tab.texts(css(".outlook")) == [
     "It would give up first place to Harbor Percale if losses fell to 4.7%, but keeps it however high they go.",
   ]
@@ -46,4 +48,11 @@ test "a rate that's past the end of the slider is given too, but can't be presse
   expect tab.texts(css(".outlook")) == [
     "It would give up first place to Everyday Muslin if losses rose to 19.2% a trip. The slider stops at 10.0%.",
   ]
+}
+
+test "a rate at the very end of the slider can be pressed" {
+  tab = open_tab("/")
+  tab.type("Price, Heritage Twill", "9.81")
+  tab.click("10.0%")
+  expect tab.value(slider) == "100"
 }
