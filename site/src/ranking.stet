@@ -53,9 +53,16 @@ pub fn Comparison.scores(self, loss: Loss) -> List<Score?> {
   List.filled_by(@sheets.size, at => score(@sheets[at], costs[at], cheapest, @priorities))
 }
 
-pub fn beats(rival: Score?, own: Score) -> Bool {
-  rival is some(score) and score.total() > own.total()
+// This spells the sums out, so that a slip in `beats` or `total` can't hide in the claim too.
+pub spec fn is_unbeaten(own: Score, earned: [Score?]) -> Bool {
+  every entry in earned {
+    if entry is some(rival) {
+      rival.cost + rival.feel + rival.ironing <= own.cost + own.feel + own.ironing
+    }
+  }
 }
+
+fn beats(rival: Score?, own: Score) -> Bool { rival is some(score) and score.total() > own.total() }
 
 // Returns each sheet's place, counted from 1. Equal scores share a place, since any way to break
 // the tie would let in something that's weighted at zero.
@@ -64,7 +71,7 @@ pub fn Comparison.places(self, loss: Loss) -> List<Int?> {
   claim result.size == @sheets.size
   claim every at, sheet in @sheets { (result[at] is none) == sheet.has_gap() }
   claim every at, place in result {
-    (place == 1) == (earned[at] is some(own) and every rival in earned { not beats(rival, own) })
+    (place == 1) == (earned[at] is some(own) and is_unbeaten(own, earned))
   }
 
   scores = @scores(loss)
