@@ -1,6 +1,6 @@
 // The promises about the ranking as a whole. Nothing here runs.
 import ./cost { Loss, million }
-import ./ranking { Comparison, Priorities, lowest }
+import ./ranking { Comparison, Priorities, lowest, outscores }
 import ./sheet { Sheet }
 
 // Whether two sheets differ only in things that are weighted at zero.
@@ -70,4 +70,18 @@ pub proof fn a_complete_sheet_means_a_first_place(comparison: Comparison, loss: 
   spec totals = scores.map(score => score?.total() else -1)
   spec best = totals.find(totals.max() else -1) else 0
   prove comparison.places(loss)[best] == 1
+}
+
+// A sheet is placed ahead of another exactly when it scores higher, so equal scores share a place.
+pub proof fn places_follow_scores(comparison: Comparison, loss: Loss, one: Size, other: Size) {
+  spec scores = comparison.scores(loss)
+  spec places = comparison.places(loss)
+
+  require one < comparison.sheets.size and other < comparison.sheets.size
+  require not comparison.sheets[one].has_gap() and not comparison.sheets[other].has_gap()
+
+  claim places[one] is some(place)
+    and places[other] is some(other_place)
+    and scores[other] is some(other_score)
+    and (place < other_place) == outscores(scores[one], other_score)
 }

@@ -53,13 +53,14 @@ pub fn Comparison.scores(self, loss: Loss) -> List<Score?> {
   List.filled_by(@sheets.size, at => score(@sheets[at], costs[at], cheapest, @priorities))
 }
 
-// This spells the sums out, so that a slip in `beats` or `total` can't hide in the claim too.
+// This spells the sums out, so that a slip in `beats` or `total` can't hide in the claims too.
+pub spec fn outscores(entry: Score?, own: Score) -> Bool {
+  entry is some(rival)
+    and rival.cost + rival.feel + rival.ironing > own.cost + own.feel + own.ironing
+}
+
 pub spec fn is_unbeaten(own: Score, earned: [Score?]) -> Bool {
-  every entry in earned {
-    if entry is some(rival) {
-      rival.cost + rival.feel + rival.ironing <= own.cost + own.feel + own.ironing
-    }
-  }
+  every rival in earned { not outscores(rival, own) }
 }
 
 fn beats(rival: Score?, own: Score) -> Bool { rival is some(score) and score.total() > own.total() }
@@ -72,6 +73,10 @@ pub fn Comparison.places(self, loss: Loss) -> List<Int?> {
   claim every at, sheet in @sheets { (result[at] is none) == sheet.has_gap() }
   claim every at, place in result {
     (place == 1) == (earned[at] is some(own) and is_unbeaten(own, earned))
+  }
+
+  claim every at, place in result {
+    if earned[at] is some(own) { place == 1 + earned.count(rival => outscores(rival, own)) }
   }
 
   scores = @scores(loss)

@@ -21,6 +21,17 @@ test "a tie isn't broken by a cost that's weighted at zero" {
     == [1, 3, 1]
 }
 
+test "a full book is placed from first to fifth, and the place after a tie is skipped" {
+  (marks, places) = each(
+    ([3, 9, 1, 7, 5], [4, 1, 5, 2, 3]),
+    ([7, 9, 1, 7, 5], [2, 1, 5, 2, 4]),
+    ([1, 9, 1, 7, 1], [3, 1, 3, 2, 3]),
+  )
+  sheets = marks.map(feel => Sheet { ..sturdy, feel })
+  expect compare(sheets, Priorities { cost: 1, feel: 1, ironing: 1 }).places(0)
+    == places.map(place => some(place))
+}
+
 test "an incomplete sheet has no place, and doesn't set the cost to beat" {
   bargain = Sheet { ..sturdy, price: 1, ironing: none }
   expect compare([bargain, cheap]).places(0) == [none, 1]
