@@ -51,15 +51,21 @@ pub proof fn a_worse_sheet_never_scores_more(
   a_larger_divisor_gives_less(full_marks, costs[better] else 0, costs[worse] else 0)
 }
 
+// Wherever an incomplete sheet stands in the list, the others rank as if it weren't there.
 pub proof fn an_incomplete_sheet_changes_no_other_score(
-  a: Comparison,
-  b: Comparison,
-  added: Sheet,
+  with_it: Comparison,
+  without_it: Comparison,
+  gap: Size,
   loss: Loss,
 ) {
-  require a.priorities == b.priorities and a.tariff == b.tariff
-  require added.has_gap() and b.sheets == a.sheets + [added]
-  claim every at in 0..a.sheets.size { b.scores(loss)[at] == a.scores(loss)[at] }
+  require with_it.priorities == without_it.priorities and with_it.tariff == without_it.tariff
+  require gap < with_it.sheets.size and with_it.sheets[gap].has_gap()
+  require without_it.sheets == with_it.sheets.without(gap)
+  claim without_it.scores(loss) == with_it.scores(loss).without(gap)
+  claim without_it.places(loss) == with_it.places(loss).without(gap)
+
+  prove without_it.costs(loss) == with_it.costs(loss).without(gap)
+  prove lowest(without_it.costs(loss)) == lowest(with_it.costs(loss))
 }
 
 pub proof fn a_complete_sheet_means_a_first_place(comparison: Comparison, loss: Loss) {

@@ -38,6 +38,16 @@ test "an incomplete sheet has no place, and doesn't set the cost to beat" {
   expect compare([bargain, cheap]).scores(0)[1] == compare([cheap]).scores(0)[0]
 }
 
+test "any number of incomplete sheets can be taken out without moving the rest" (
+  comparison: Comparison,
+  loss: Loss,
+) {
+  sheets = comparison.sheets.filter(sheet => sheet.figures() is not none)
+  complete = Comparison { ..comparison, sheets }
+  expect complete.scores(loss) == comparison.scores(loss).filter(it => it is not none)
+  expect complete.places(loss) == comparison.places(loss).filter(it => it is not none)
+}
+
 // The cost of a use in floating point, written from the page's own explanation.
 fn modeled_cost(figures: Figures, tariff: Tariff, loss: Loss) -> F64 {
   var trips = 0.0, still_here = 1.0
