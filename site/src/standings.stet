@@ -18,10 +18,20 @@ pub data Standing {
 pub fn standings_at(comparison: Comparison, loss: Loss) -> List<Standing> {
   spec sheets = comparison.sheets
   claim result.size == sheets.count(sheet => not sheet.has_gap())
-  claim every i in 1..result.size { result[i - 1].place <= result[i].place }
+  claim every at, sheet in sheets {
+    result.count(standing => standing.at == at) == (if sheet.has_gap() { 0 } else { 1 })
+  }
+
+  claim every later, standing in result {
+    every earlier in 0..later {
+      (result[earlier].place, result[earlier].at) < (standing.place, standing.at)
+    }
+  }
+
   claim every standing in result {
     standing.at < sheets.size
       and standing.thread == sheets[standing.at].thread
+      and standing.title == sheets[standing.at].title()
       and not sheets[standing.at].has_gap()
       and comparison.places(loss)[standing.at] == standing.place
       and comparison.scores(loss)[standing.at] == standing.score
@@ -34,6 +44,15 @@ pub fn standings_at(comparison: Comparison, loss: Loss) -> List<Standing> {
   places = comparison.places(loss)
   var found = List<Standing>()
   for at, sheet in comparison.sheets {
+    invariant every standing in found { standing.at < at }
+    invariant every later, standing in found {
+      every earlier in 0..later { found[earlier].at < standing.at }
+    }
+
+    invariant every other, seen in sheets {
+      found.count(standing => standing.at == other) == Int(other < at and not seen.has_gap())
+    }
+
     (some(figures), some(cost), some(score), some(place)) =
       (sheet.figures(), costs[at], scores[at], places[at]) else continue
     found.push(Standing {
