@@ -1,7 +1,7 @@
 // Gathers what the page shows about each sheet that's in the running.
 import ./cost { Cost, Loss }
-import ./ranking { Comparison, Score }
-import ./sheet { Figures, Thread }
+import ./ranking { Comparison, Score, is_unbeaten }
+import ./sheet { Figures, Sheet, Thread }
 
 // `at` is the sheet's position in the comparison.
 pub data Standing {
@@ -12,6 +12,18 @@ pub data Standing {
   cost: Cost,
   score: Score,
   place: Int,
+}
+
+// Whether all that a standing says is true of the sheet at its position.
+spec fn Standing.is_true_of(self, comparison: Comparison, loss: Loss) -> Bool {
+  comparison.sheets.get(@at) is some(sheet)
+    and not sheet.has_gap()
+    and @thread == sheet.thread
+    and @title == sheet.title()
+    and sheet.figures() == @figures
+    and @cost == @figures.cloth.cost_per_use(comparison.tariff, loss)
+    and comparison.scores(loss)[@at] == @score
+    and comparison.places(loss)[@at] == @place
 }
 
 // Returns the complete sheets, best first. Those that tie stay in the order they were entered.
@@ -28,16 +40,7 @@ pub fn standings_at(comparison: Comparison, loss: Loss) -> List<Standing> {
     }
   }
 
-  claim every standing in result {
-    standing.at < sheets.size
-      and standing.thread == sheets[standing.at].thread
-      and standing.title == sheets[standing.at].title()
-      and not sheets[standing.at].has_gap()
-      and comparison.places(loss)[standing.at] == standing.place
-      and comparison.scores(loss)[standing.at] == standing.score
-      and sheets[standing.at].figures() == standing.figures
-      and standing.cost == standing.figures.cloth.cost_per_use(comparison.tariff, loss)
-  }
+  claim every standing in result { standing.is_true_of(comparison, loss) }
 
   costs = comparison.costs(loss)
   scores = comparison.scores(loss)
@@ -71,5 +74,66 @@ pub fn standings_at(comparison: Comparison, loss: Loss) -> List<Standing> {
 }
 
 pub fn leaders(standings: [Standing]) -> List<Standing> {
+  claim every standing: Standing {
+    result.count_of(standing)
+      == (if standing.place == 1 { standings.count_of(standing) } else { 0 })
+  }
+
   standings.filter(standing => standing.place == 1)
+}
+
+// What it takes to win, said without the places, the standings or `leaders`.
+pub spec fn wins(comparison: Comparison, loss: Loss, at: Int) -> Bool {
+  priorities = comparison.priorities
+  scores = comparison.scores(loss)
+  (priorities.cost > 0 or priorities.feel > 0 or priorities.ironing > 0)
+    and comparison.sheets.get(at) is some(sheet)
+    and not sheet.has_gap()
+    and scores[at] is some(own)
+    and is_unbeaten(own, scores)
+}
+
+// The positions of the sheets that win, in the order they were entered.
+pub spec fn winning_positions(comparison: Comparison, loss: Loss) -> [Int] {
+  range_list(0, comparison.sheets.size).filter(at => wins(comparison, loss, at))
+}
+
+pub proof fn the_leaders_win(comparison: Comparison, loss: Loss) {
+  spec first = leaders(standings_at(comparison, loss))
+  spec positions = first.map(leader => Int(leader.at))
+  spec winning = winning_positions(comparison, loss)
+
+  require comparison.priorities.total() > 0
+
+  claim positions == winning
+  claim every leader in first { leader.is_true_of(comparison, loss) }
+
+  spec standings = standings_at(comparison, loss)
+  prove every leader in first { leader.place == 1 and leader.is_true_of(comparison, loss) }
+  prove every at in positions { wins(comparison, loss, at) }
+  prove every at in positions { winning.has(at) }
+  prove every at in winning {
+    any standing in standings { standing.at == at }
+  }
+
+  prove every at in winning {
+    any leader in first { leader.at == at }
+  }
+
+  prove every at in winning { positions.has(at) }
+  prove every later in 0..first.size {
+    every earlier in 0..later { first[earlier].at < first[later].at }
+  }
+
+  same_members_sorted(positions, winning, (a, b) => a < b)
+}
+
+// Returns the sheets to buy. With nothing weighted, every sheet ties, and none has won anything.
+pub fn winners_at(comparison: Comparison, loss: Loss) -> List<Standing> {
+  claim result.map(winner => Int(winner.at)) == winning_positions(comparison, loss)
+  claim every winner in result { winner.is_true_of(comparison, loss) }
+
+  if comparison.priorities.total() == 0 { return [] }
+  proof the_leaders_win(comparison, loss)
+  leaders(standings_at(comparison, loss))
 }

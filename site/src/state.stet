@@ -7,7 +7,7 @@ import ./handover { Forecast }
 import ./ranking { Priorities }
 import ./samples
 import ./sheet { Sheet, Thread }
-import ./standings { Standing, leaders, standings_at }
+import ./standings { standings_at, winners_at }
 import ./units { Units }
 
 // The slider stops at 10% a trip, by which point a sheet makes ten trips at most.
@@ -31,10 +31,8 @@ pub live comparison = @book.comparison
 pub live currency = @book.units.currency
 pub live forecast = Forecast(@comparison)
 pub live standings = standings_at(@comparison, @loss)
-
-// With nothing weighted, every sheet ties, and none of them has won anything.
 pub live is_unweighted = @comparison.priorities.total() == 0
-pub live winners: List<Standing> = if @is_unweighted { [] } else { leaders(@standings) }
+pub live winners = winners_at(@comparison, @loss)
 
 pub fn set_loss(rate: SliderLoss) { @saved_loss.set(rate) }
 
