@@ -2,6 +2,7 @@
 import ./cost { Loss, million }
 import ./ranking { Comparison, Priorities, lowest, outscores }
 import ./sheet { Sheet }
+import ./standings { winners_at, wins }
 
 // Whether two sheets differ only in things that are weighted at zero.
 spec fn are_alike(a: Sheet, b: Sheet, priorities: Priorities) -> Bool {
@@ -90,4 +91,29 @@ pub proof fn places_follow_scores(comparison: Comparison, loss: Loss, one: Size,
     and places[other] is some(other_place)
     and scores[other] is some(other_score)
     and (place < other_place) == outscores(scores[one], other_score)
+}
+
+// So the page can't meet its other promises by never naming a winner.
+pub proof fn a_complete_sheet_means_a_winner(comparison: Comparison, loss: Loss) {
+  require any sheet in comparison.sheets { not sheet.has_gap() }
+  require comparison.priorities != Priorities { cost: 0, feel: 0, ironing: 0 }
+  claim not winners_at(comparison, loss).is_empty()
+
+  a_complete_sheet_means_a_first_place(comparison, loss)
+  prove wins(comparison, loss, comparison.places(loss).find(1) else 0)
+}
+
+// Where a sheet isn't first, there's another to name, and each one that's named scores higher.
+pub proof fn a_sheet_only_gives_way_to_a_better_one(comparison: Comparison, loss: Loss, at: Size) {
+  spec heirs = winners_at(comparison, loss)
+
+  require at < comparison.sheets.size and not comparison.sheets[at].has_gap()
+  require comparison.places(loss)[at] != 1
+
+  claim not heirs.is_empty()
+  claim every heir in heirs {
+    heir.at != at and comparison.scores(loss)[at] is some(own) and outscores(heir.score, own)
+  }
+
+  a_complete_sheet_means_a_winner(comparison, loss)
 }

@@ -98,6 +98,10 @@ pub spec fn winning_positions(comparison: Comparison, loss: Loss) -> [Int] {
   range_list(0, comparison.sheets.size).filter(at => wins(comparison, loss, at))
 }
 
+pub spec fn winning_titles(comparison: Comparison, loss: Loss) -> [Text] {
+  winning_positions(comparison, loss).map(at => comparison.sheets[at].title())
+}
+
 pub proof fn the_leaders_win(comparison: Comparison, loss: Loss) {
   spec first = leaders(standings_at(comparison, loss))
   spec positions = first.map(leader => Int(leader.at))

@@ -3,7 +3,7 @@ import ./cost { Loss, cents_per_thousand }
 import ./display
 import ./handover { Forecast }
 import ./ranking { Comparison }
-import ./standings { Standing, leaders, standings_at }
+import ./standings { Standing, winners_at, winning_titles }
 import ./units { Currency }
 
 // A rate is kept apart from the words round it, so that the page can make it a button.
@@ -11,6 +11,18 @@ pub type Phrase = words(Text) | rate(Loss)
 
 // Says at what loss rates a leader would give up first place. `subject` is what to call it.
 pub fn outlook(forecast: Forecast, loss: Loss, at: Size, subject: Str) -> List<Phrase> {
+  // It gives just the rates that were found, each after the sheets that win at that rate.
+  spec rise = forecast.as_losses_rise(at, loss)
+  spec fall = forecast.as_losses_fall(at, loss)
+  claim every rate: Loss { result.has(:rate(rate)) == (rise == rate or fall == rate) }
+  claim every i, phrase in result {
+    if phrase is :rate(rate) {
+      result.get(i - 1) is some(:words(words))
+        and words.contains(" to {display.series(winning_titles(forecast.comparison, rate))} if ")
+        and words.ends_with(if rate > loss { " rose to " } else { " fell to " })
+    }
+  }
+
   comparison = forecast.comparison
   match (forecast.as_losses_rise(at, loss), forecast.as_losses_fall(at, loss)) {
     (some(higher), some(lower)) => [
@@ -43,7 +55,9 @@ pub fn outlook(forecast: Forecast, loss: Loss, at: Size, subject: Str) -> List<P
 }
 
 fn heirs(comparison: Comparison, loss: Loss) -> Text {
-  display.series(leaders(standings_at(comparison, loss)).map(leader => leader.title))
+  claim result == display.series(winning_titles(comparison, loss))
+
+  display.series(winners_at(comparison, loss).map(winner => winner.title))
 }
 
 fn why_safe(comparison: Comparison) -> Str {

@@ -1,6 +1,7 @@
 import ./fixtures { cheap, compare, sturdy }
 import ./ranking { Priorities }
 import ./sheet { Sheet }
+import ./standings { standings_at }
 
 fn said(comparison: Comparison, at: Size = 0) -> Text {
   outlook(Forecast(comparison), 0, at, "It")
@@ -23,6 +24,12 @@ test "a lead that can't be lost is explained" {
 test "two sheets that take the lead together are both named" {
   expect said(compare([cheap, sturdy, Sheet { ..cheap, name: "Twin" }]), at: 1)
     == "It would give up first place to Cheap and Twin if losses rose to 1.7% a trip."
+}
+
+test "an incomplete sheet is never said to take over" {
+  bargain = Sheet { ..cheap, name: "Bargain", price: 1, ironing: none }
+  expect said(compare([bargain, cheap, sturdy]), at: 2)
+    == "It would give up first place to Cheap if losses rose to 1.7% a trip."
 }
 
 test "a premium that rounds to nothing isn't given as $0.00" {

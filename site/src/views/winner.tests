@@ -30,6 +30,18 @@ test "pressing a rate in the sentence moves the slider there" {
   ]
 }
 
+test "a sheet with a gap at the front of the book leaves the same verdict as no sheet at all" {
+  verdict = css(".winner h2, .outlook, .premium, .ribbon li")
+  tab = open_tab("/")
+  tab.type("Feel, Heritage Twill", "")
+  tab.type(slider, each("5", "60"))
+  with_a_gap = tab.texts(verdict)
+  tab.click("Remove Heritage Twill")
+  expect tab.texts(verdict) == with_a_gap
+  expect tab.texts(css(".ribbon li")) == ["Harbor Percale", "Everyday Muslin"]
+  expect tab.count(css(".outlook .rate")) == 1
+}
+
 test "the winner's cost is set against the cheapest" {
   tab = open_tab("/")
   expect tab.texts(css(".premium"))
