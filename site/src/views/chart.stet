@@ -1,24 +1,21 @@
 // Every sheet across the whole range of the slider. The drawing is 100 units each way and is
 // stretched to fit, so its labels and dots are HTML, which keeps their shape.
 import widgets/tabs
-import ../curves { Axis, Curve, Measure, Reign, curves, reigns }
+import ../curves { Axis, Curve, Measure, Reign, Sweep, curves, reigns }
 import ../display
-import ../standings { standings_at }
 import ../state { slider_end }
 
-live sweep = List.filled_by(slider_end + 1, loss => standings_at(state.comparison, loss))
+live sweep = Sweep(state.comparison, slider_end)
 
 fn across(loss: Int) -> F64 { F64(100 * loss) / F64(slider_end) }
 
 pub view Chart() {
   var measure = Measure.score
 
-  live lines = curves(@sweep, @measure, state.comparison.priorities)
+  live lines = curves(@sweep, @measure)
 
   <ol class="ribbon" aria-label="The winner at each loss rate">
-    if not state.winners.is_empty() {
-      for reign in reigns(@sweep) { <Stretch reign={reign}/> }
-    }
+    for reign in reigns(@sweep) { <Stretch reign={reign}/> }
   </ol>
   <tabs.Panel id="measure" class="panel">
     <Plot lines={@lines} measure={@measure}/>
