@@ -86,18 +86,39 @@ pub fn Cloth.cost_per_use(self, tariff: Tariff, loss: Loss) -> Cost {
 // and `losses` is what's spent on top of that.
 pub data Bill { wear: Int, losses: Int, laundering: Int, total: Int }
 
-pub fn cents_per_thousand(cost: Int) -> Int { (cost + 5) / 10 }
+pub fn cents_per_thousand(cost: Int) -> Int {
+  // It's the nearest cent, and a half rounds up.
+  claim if cost >= 0 { -5 < 10 * result - cost <= 5 }
+
+  (cost + 5) / 10
+}
+
+// Whether `cents` is less than a cent from the price of enough sheets for a thousand uses.
+spec fn buys_a_thousand_uses(cents: Int, price: Price, uses_each: Int) -> Bool {
+  (cents - 1) * uses_each < 1000 * million * price < (cents + 1) * uses_each
+}
+
+proof fn rounding_loses_under_a_cent(cents: Int, price: Price, uses_each: Uses) {
+  require 10 * (cents - 1) < purchase_cost(price, uses_each) < 10 * (cents + 1)
+  claim buys_a_thousand_uses(cents, price, uses_each)
+}
 
 // The running totals are rounded, and not the parts, so that the parts add up to the cent.
 pub fn Cloth.bill(self, tariff: Tariff, loss: Loss) -> Bill {
   claim result.total == cents_per_thousand(@cost_per_use(tariff, loss))
   claim result.wear + result.losses + result.laundering == result.total
   claim result.wear > 0 and result.losses >= 0
+  claim result.laundering == (@weight * tariff.washing + @weight * tariff.drying + 5) / 10
+  claim result.losses == result.total - cents_per_thousand(@cost_per_use(tariff, 0))
+  claim buys_a_thousand_uses(result.wear, @price, @washes * million)
+  claim buys_a_thousand_uses(result.wear + result.losses, @price, uses_left(@washes, loss))
 
   proof losses_never_make_a_sheet_cheaper(self, tariff, 0, loss)
   laundering = cents_per_thousand(laundering_cost(@weight, tariff))
   without_losses = cents_per_thousand(@cost_per_use(tariff, 0))
   total = cents_per_thousand(@cost_per_use(tariff, loss))
+  proof rounding_loses_under_a_cent(without_losses - laundering, @price, expected_uses(@washes, 0))
+  proof rounding_loses_under_a_cent(total - laundering, @price, expected_uses(@washes, loss))
   Bill { wear: without_losses - laundering, losses: total - without_losses, laundering, total }
 }
 

@@ -28,3 +28,14 @@ test "losses are charged with what they add to wear" {
   expect cloth.bill(tariff, 500)
     == Bill { wear: 400_000, losses: 285_714, laundering: 12_000, total: 697_714 }
 }
+
+test "with no losses, nothing is charged to them" {
+  expect cloth.bill(tariff, 0)
+    == Bill { wear: 400_000, losses: 0, laundering: 12_000, total: 412_000 }
+}
+
+test "washing and drying only round to nothing below half a cent for a thousand uses" {
+  wisp = Cloth { ..cloth, weight: 1 }
+  expect wisp.bill(Tariff { washing: 2, drying: 2 }, 0).laundering == 0
+  expect wisp.bill(Tariff { washing: 3, drying: 2 }, 0).laundering == 1
+}
