@@ -18,6 +18,12 @@ pub Book is Json
 
 pub fn Book.of_samples() -> Book { Book { comparison: samples.comparison } }
 
+// Whether two books differ only in their sheets.
+spec fn Book.has_settings_of(self, other: Book) -> Bool {
+  @units == other.units
+    and @comparison == Comparison { ..other.comparison, sheets: @comparison.sheets }
+}
+
 fn Book.find(self, thread: Thread) -> Size? {
   @comparison.sheets.find_where(sheet => sheet.thread == thread)
 }
@@ -58,6 +64,15 @@ pub fn Book.rename(edit self, thread: Thread, name: Str) {
 }
 
 pub fn Book.enter_figure(edit self, thread: Thread, figure: Figure, text: Str) {
+  claim @has_settings_of(old self) and @comparison.sheets.size == old @comparison.sheets.size
+  claim every at, before in old @comparison.sheets {
+    if before.thread == thread {
+      figure.was_entered(text, before, @comparison.sheets[at])
+    } else {
+      @comparison.sheets[at] == before
+    }
+  }
+
   at = @find(thread) else return
   figure.enter(edit @comparison.sheets[at], text)
 }

@@ -59,9 +59,24 @@ pub fn Figure.get(self, sheet: Sheet) -> Int? {
   }
 }
 
+// Whether `after` has what `text` reads as for this figure, and is otherwise the same as `before`.
+pub spec fn Figure.was_entered(self, text: Str, before: Sheet, after: Sheet) -> Bool {
+  units = @scale.read(text)
+  after.thread == before.thread
+    and after.name == before.name
+    and after.price == (if self is :price { units } else { before.price })
+    and after.weight == (if self is :weight { units } else { before.weight })
+    and after.washes == (if self is :washes { units } else { before.washes })
+    and after.feel == (if self is :feel { units } else { before.feel })
+    and after.ironing == (if self is :ironing { units } else { before.ironing })
+}
+
 // Text that can't be read leaves the figure missing, so that a sheet never wins on a number that
 // its field no longer shows.
 pub fn Figure.enter(self, edit sheet: Sheet, text: Str) {
+  claim @was_entered(text, old sheet, sheet)
+  claim @get(sheet) == @scale.read(text)
+
   units = @scale.read(text)
   match self {
     :price => sheet.price = units

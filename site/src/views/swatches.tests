@@ -30,6 +30,25 @@ test "clearing any one of the winner's figures takes its win away" {
     == ["It can’t win until you enter its {label.lower_ascii()}."]
 }
 
+test "each field changes its own figure of its own sheet, and no other" {
+  titles = ["Heritage Twill", "Harbor Percale", "Everyday Muslin", "Regent Sateen"]
+  labels = ["Price", "Weight", "Washes survived", "Feel", "Ease of ironing"]
+  fields = titles.flat_map(title => labels.map(label => "{label}, {title}"))
+  tab = open_tab("/")
+  var expected = fields.map(field => tab.value(field))
+  for at, field in fields {
+    tab.type(field, "3")
+    tab.press("tab")
+    expected[at] = if field.starts_with("Price") or field.starts_with("Weight") {
+      "3.00"
+    } else {
+      "3"
+    }
+
+    expect fields.map(other => tab.value(other)) == expected
+  }
+}
+
 test "a mistyped figure stays in its field with advice, and counts as missing" {
   tab = open_tab("/")
   tab.type("Price, Heritage Twill", "13.5o")
