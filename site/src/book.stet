@@ -28,14 +28,38 @@ fn Book.find(self, thread: Thread) -> Size? {
   @comparison.sheets.find_where(sheet => sheet.thread == thread)
 }
 
-// Returns none if the book is full.
-pub fn Book.free_thread(self) -> Thread? { Thread.all.first_where(thread => @find(thread) is none) }
+spec fn Book.has_thread(self, thread: Thread) -> Bool {
+  any sheet in @comparison.sheets { sheet.thread == thread }
+}
+
+spec fn Book.is_full(self) -> Bool {
+  every thread: Thread { @has_thread(thread) }
+}
+
+pub fn Book.free_thread(self) -> Thread? {
+  claim if result is some(thread) { not @has_thread(thread) } else { @is_full() }
+
+  Thread.all.first_where(thread => @find(thread) is none)
+}
 
 // Adds a sheet at a position, or else at the end, and gives it another thread if its own is taken.
 // Returns false if the book is full.
 pub fn Book.insert(edit self, sheet: Sheet, at: Size? = none) -> Bool {
-  claim @comparison.sheets.size == old @comparison.sheets.size + (if result { 1 } else { 0 })
-  claim every kept in old @comparison.sheets { @comparison.sheets.has(kept) }
+  spec before = old @comparison.sheets
+  spec position = min(at else before.size, before.size)
+  claim result == not old @is_full()
+  claim if result {
+    added = @comparison.sheets[position]
+    added == Sheet { ..sheet, thread: added.thread }
+      and (added.thread == sheet.thread or old @has_thread(sheet.thread))
+      and @comparison.sheets.without(position) == before
+      and @has_settings_of(old self)
+  } else {
+    self == old self
+  }
+
+  claim @comparison.sheets.size == before.size + (if result { 1 } else { 0 })
+  claim every kept in before { @comparison.sheets.has(kept) }
 
   thread = if @find(sheet.thread) is none { sheet.thread } else { @free_thread() else return false }
   end = @comparison.sheets.size
@@ -49,16 +73,34 @@ pub fn Book.remove(edit self, thread: Thread) -> (Sheet, Size)? {
     @comparison.sheets.has(sheet) == (sheet.thread != thread)
   }
 
+  claim if result is some((sheet, at)) {
+    sheet.thread == thread
+      and sheet == (old @comparison.sheets)[at]
+      and @comparison.sheets == (old @comparison.sheets).without(at)
+      and @has_settings_of(old self)
+  } else {
+    self == old self
+  }
+
   at = try @find(thread)
   (@comparison.sheets.remove(at), at)
 }
 
 // Leaves two blank sheets, which is the least that's worth comparing.
 pub fn Book.clear_sheets(edit self) {
+  claim @has_settings_of(old self)
+
   @comparison.sheets = [Sheet { thread: :indigo }, Sheet { thread: :madder }]
 }
 
 pub fn Book.rename(edit self, thread: Thread, name: Str) {
+  claim @has_settings_of(old self)
+  claim @comparison.sheets == (old @comparison.sheets).map(sheet => if sheet.thread == thread {
+    Sheet { ..sheet, name }
+  } else {
+    sheet
+  })
+
   at = @find(thread) else return
   @comparison.sheets[at].name = name
 }
@@ -78,9 +120,20 @@ pub fn Book.enter_figure(edit self, thread: Thread, figure: Figure, text: Str) {
 }
 
 pub fn Book.set_priorities(edit self, priorities: Priorities) {
+  claim @comparison == Comparison { ..old @comparison, priorities } and @units == old @units
+
   @comparison.priorities = priorities
 }
 
-pub fn Book.set_tariff(edit self, tariff: Tariff) { @comparison.tariff = tariff }
+pub fn Book.set_tariff(edit self, tariff: Tariff) {
+  claim @comparison == Comparison { ..old @comparison, tariff } and @units == old @units
 
-pub fn Book.set_units(edit self, units: Units) { @units = units }
+  @comparison.tariff = tariff
+}
+
+pub fn Book.set_units(edit self, units: Units) {
+  // Units are labels, so nothing is converted.
+  claim @units == units and @comparison == old @comparison
+
+  @units = units
+}
