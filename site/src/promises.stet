@@ -117,3 +117,35 @@ pub proof fn a_sheet_only_gives_way_to_a_better_one(comparison: Comparison, loss
 
   a_complete_sheet_means_a_winner(comparison, loss)
 }
+
+// An owner who only cares about cost is never sent to a dearer sheet, however the scores round.
+pub proof fn on_cost_alone_the_cheapest_wins(comparison: Comparison, loss: Loss) {
+  require comparison.priorities.feel == 0 and comparison.priorities.ironing == 0
+  claim every winner in winners_at(comparison, loss) {
+    every sheet in comparison.sheets {
+      if sheet.figures() is some(rival) {
+        winner.cost <= rival.cloth.cost_per_use(comparison.tariff, loss)
+      }
+    }
+  }
+
+  spec costs = comparison.costs(loss)
+  spec scores = comparison.scores(loss)
+  spec full_marks = comparison.priorities.cost * million
+  if lowest(costs) is some(least) and full_marks > 0 {
+    spec cheapest = costs.find(least) else 0
+    prove scores[cheapest]?.cost == full_marks
+    prove every winner in winners_at(comparison, loss) { winner.cost == least } by {
+      prove wins(comparison, loss, winner.at)
+      prove costs[winner.at] == winner.cost
+      prove not outscores(scores[cheapest], winner.score)
+      prove full_marks * least / winner.cost >= full_marks
+    }
+
+    prove every at, sheet in comparison.sheets {
+      if sheet.figures() is some(rival) {
+        least <= rival.cloth.cost_per_use(comparison.tariff, loss)
+      }
+    }
+  }
+}

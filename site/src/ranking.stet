@@ -20,6 +20,15 @@ pub data Comparison { sheets: List<Sheet>, tariff: Tariff, priorities: Prioritie
 
 // Returns each sheet's cost per use, or none for one that's incomplete.
 pub fn Comparison.costs(self, loss: Loss) -> List<Cost?> {
+  claim result.size == @sheets.size
+  claim every at, sheet in @sheets {
+    if sheet.figures() is some(figures) {
+      result[at] == figures.cloth.cost_per_use(@tariff, loss)
+    } else {
+      result[at] is none
+    }
+  }
+
   @sheets.map(sheet => sheet.figures()?.cloth.cost_per_use(@tariff, loss))
 }
 
@@ -47,6 +56,16 @@ fn score(sheet: Sheet, cost: Cost?, cheapest: Cost?, priorities: Priorities) -> 
 pub fn Comparison.scores(self, loss: Loss) -> List<Score?> {
   claim result.size == @sheets.size
   claim every at, sheet in @sheets { (result[at] is none) == sheet.has_gap() }
+  claim every at, sheet in @sheets {
+    if result[at] is some(earned) {
+      (sheet.feel is some(feel) and 10 * earned.feel == @priorities.feel * feel * million)
+        and (sheet.ironing is some(ease)
+          and 10 * earned.ironing == @priorities.ironing * ease * million)
+        and @costs(loss)[at] is some(own)
+        and lowest(@costs(loss)) is some(least)
+        and earned.cost == @priorities.cost * million * least / own
+    }
+  }
 
   costs = @costs(loss)
   cheapest = lowest(costs)
