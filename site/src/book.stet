@@ -115,6 +115,8 @@ pub fn Book.enter_figure(edit self, thread: Thread, figure: Figure, text: Str) {
     }
   }
 
+  claim never panics
+
   at = @find(thread) else return
   figure.enter(edit @comparison.sheets[at], text)
 }

@@ -112,6 +112,7 @@ pub fn Cloth.bill(self, tariff: Tariff, loss: Loss) -> Bill {
   claim result.losses == result.total - cents_per_thousand(@cost_per_use(tariff, 0))
   claim buys_a_thousand_uses(result.wear, @price, @washes * million)
   claim buys_a_thousand_uses(result.wear + result.losses, @price, uses_left(@washes, loss))
+  claim never panics
 
   proof losses_never_make_a_sheet_cheaper(self, tariff, 0, loss)
   laundering = cents_per_thousand(laundering_cost(@weight, tariff))

@@ -14,6 +14,7 @@ pub type Sweep { comparison: Comparison, standings: List<List<Standing>> }
 
 pub fn Sweep.new(comparison: Comparison, last: Loss) -> Sweep {
   claim result.comparison == comparison and result.standings.size == last + 1
+  claim never panics
 
   Sweep { comparison, standings: List.filled_by(last + 1, loss => standings_at(comparison, loss)) }
 }
@@ -116,6 +117,7 @@ pub fn reigns(sweep: Sweep) -> List<Reign> {
   claim result.is_empty() == winning_positions(sweep.comparison, 0).is_empty()
   claim result.is_empty() or run_up_to(result, sweep.standings.size)
   claim every reign in result { reign.is_true_of(sweep.comparison) }
+  claim never panics
 
   if winners_at(sweep.comparison, 0).is_empty() { return [] }
   var found = List<Reign>()

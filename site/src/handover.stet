@@ -10,6 +10,7 @@ pub type Forecast { pub readonly comparison: Comparison, places: List<List<Int?>
 
 pub fn Forecast.new(comparison: Comparison) -> Forecast {
   claim result.comparison == comparison
+  claim never panics
 
   Forecast { comparison, places: List.filled_by(total_loss + 1, loss => comparison.places(loss)) }
 }
@@ -21,6 +22,7 @@ pub fn Forecast.as_losses_rise(self, at: Size, loss: Loss) -> Loss? {
   require at < @comparison.sheets.size
   claim if result is some(found) { found > loss and not @is_first(at, found) }
   claim every rate in loss + 1..(result else (total_loss + 1)) { @is_first(at, rate) }
+  claim never panics
 
   for higher in loss + 1..=total_loss {
     if @places[higher][at] != 1 { return higher }
@@ -34,6 +36,7 @@ pub fn Forecast.as_losses_fall(self, at: Size, loss: Loss) -> Loss? {
   require at < @comparison.sheets.size
   claim if result is some(found) { found < loss and not @is_first(at, found) }
   claim every rate in (result else -1) + 1..loss { @is_first(at, rate) }
+  claim never panics
 
   for lower in reverse 0..loss {
     if @places[lower][at] != 1 { return lower }

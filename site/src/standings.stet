@@ -41,6 +41,7 @@ pub fn standings_at(comparison: Comparison, loss: Loss) -> List<Standing> {
   }
 
   claim every standing in result { standing.is_true_of(comparison, loss) }
+  claim never panics
 
   costs = comparison.costs(loss)
   scores = comparison.scores(loss)
@@ -136,6 +137,7 @@ pub proof fn the_leaders_win(comparison: Comparison, loss: Loss) {
 pub fn winners_at(comparison: Comparison, loss: Loss) -> List<Standing> {
   claim result.map(winner => Int(winner.at)) == winning_positions(comparison, loss)
   claim every winner in result { winner.is_true_of(comparison, loss) }
+  claim never panics
 
   if comparison.priorities.total() == 0 { return [] }
   proof the_leaders_win(comparison, loss)
