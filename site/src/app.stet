@@ -10,6 +10,10 @@ import ./views/swatches { Swatches }
 import ./views/weighting { Weighting }
 import ./views/winner { Winner }
 
+// Neither of these can be undone.
+claim before state.clear_sheets() { dialog.confirm returned true }
+claim before state.restore_samples() { dialog.confirm returned true }
+
 view Page() {
   <div class="cover light">
     <header class="masthead">

@@ -66,3 +66,12 @@ test "starting afresh asks first, keeps the weights, and leaves no mistyped text
   tab.click("Replace mine")
   expect titles(tab) == samples and tab.texts(css(".race .score")) == ["91.0", "86.2", "75.0"]
 }
+
+test "backing out of restoring the samples keeps what was entered" {
+  tab = open_tab("/")
+  tab.type("Price, Heritage Twill", "11")
+  tab.click("Restore the samples")
+  tab.press("escape")
+  tab.reload()
+  expect tab.value("Price, Heritage Twill") == "11.00"
+}
