@@ -24,3 +24,39 @@ test "a figure that's written and typed back is unchanged" (sheet: Sheet) {
 
   expect retyped == sheet
 }
+
+test "every value of every field reads back as it's written, and the next one up is refused" {
+  for scale in Figure.all.map(figure => figure.scale) + [rate_scale] {
+    for units in 1..=scale.most { expect scale.read(scale.write(units)) == units }
+    expect scale.read(scale.write(scale.most + 1).replace(",", "")) is none
+  }
+}
+
+// Reads a figure a character at a time.
+fn modeled_read(scale: Scale, text: Str) -> Int? {
+  var value = 0, decimals = 0, is_past_point = false
+  for at, byte in text.trim().bytes {
+    match byte {
+      '$' if at == 0 => continue
+      '.' | ',' if not is_past_point => is_past_point = true
+      else => {
+        value = 10 * value + try byte.to_digit(10)
+        if is_past_point { decimals += 1 }
+      }
+    }
+  }
+
+  if decimals > scale.places { return none }
+  units = value * 10.pow(scale.places - decimals)
+  if units == 0 or units > scale.most { none } else { units }
+}
+
+test "every text of up to five likely keys is read as a plain model reads it" {
+  scale = each(Figure.price, Figure.weight, Figure.washes, Figure.feel).scale
+  var texts: List<Text> = [""]
+  for _ in 0..5 {
+    texts =
+      texts.flat_map(text => ["0", "1", "9", ".", ",", "$", "-", " "].map(key => "{text}{key}"))
+    expect texts.first_where(text => scale.read(text) != modeled_read(scale, text)) is none
+  }
+}
