@@ -38,3 +38,14 @@ test "a premium that rounds to nothing isn't given as $0.00" {
   expect premium(winner, [winner, rival], :dollars)
     == "It costs a trifle more for each 1,000 uses than Sturdy, the cheapest."
 }
+
+test "a premium is over the cheapest sheet wherever that's placed, and an equal cost isn't one" {
+  sample = standings_at(compare([sturdy]), 0)[0]
+  winner = Standing { ..sample, title: "Winner", cost: 500_000 }
+  second = Standing { ..sample, title: "Second", cost: 300_000, place: 2 }
+  third = Standing { ..sample, title: "Third", cost: 400_000, place: 3 }
+  expect premium(winner, [winner, second, third], :dollars)
+    == "It costs $200.00 more for each 1,000 uses than Second, the cheapest."
+  expect premium(winner, [winner, Standing { ..second, cost: winner.cost }], :dollars)
+    == "No sheet here is cheaper to use."
+}

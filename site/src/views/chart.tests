@@ -50,6 +50,7 @@ test "the ribbon shows who wins at each rate" {
   expect tab.attribute(percale, "data-tip") == "Harbor Percale: first from 1.5% to 4.7%"
   expect tab.attribute(css(".ribbon .thread-indigo"), "style") == "width: 14.5%;"
   expect tab.attribute(percale, "style") == "width: 33%;"
+  expect tab.attribute(css(".ribbon .thread-moss"), "style") == "width: 52.5%;"
 
   tab.type("Weight given to cost per use", "0")
   tab.type("Weight given to feel", "0")

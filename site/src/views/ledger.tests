@@ -22,6 +22,8 @@ test "both rates are charged by weight" {
   tab.type("Drying costs you", "0.125")
   tab.press("enter")
   expect tab.texts(css(".ledger strong")) == ["$691.75", "$742.39", "$788.75"]
+  tab.reload()
+  expect tab.value("Washing costs you") == "0.30" and tab.value("Drying costs you") == "0.125"
 }
 
 test "washing can't be left out, and the old rate stands" {

@@ -36,6 +36,7 @@ test "if the book has filled up, Undo waits for room" {
   tab.click("Add a sheet")
   tab.click("Undo")
   expect tab.is_visible("The book is full. Remove a sheet to make room for Heritage Twill.")
+  tab.click("Put it back")  // There's still no room, so the offer has to come again.
   tab.click("Remove Unnamed plum sheet")
   tab.click("Put it back")
   expect titles(tab) == samples + ["Unnamed indigo sheet"]
@@ -60,6 +61,7 @@ test "starting afresh asks first, keeps the weights, and leaves no mistyped text
   tab.click("Clear them")
   expect titles(tab) == ["Unnamed indigo sheet", "Unnamed madder sheet"]
   expect tab.value("Price, Unnamed indigo sheet") == "" and tab.value("Weight given to feel") == "9"
+  expect tab.count(css(".swatch .blank")) == 10
 
   tab.type("Sheets that vanish on each trip", "80")
   tab.click("Restore the samples")

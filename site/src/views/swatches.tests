@@ -20,6 +20,18 @@ test "filling the last gap brings a sheet into the running" {
   expect tab.texts(css(".thread-ochre .outcome strong")) == ["$0.428 a use"]
 }
 
+test "a fifth sheet lists all that it lacks, and can then come fifth" {
+  tab = open_tab("/")
+  tab.type("Washes survived, Regent Sateen", "140")
+  tab.click("Add a sheet")
+  expect tab.texts(css(".thread-plum .outcome")) == [
+    "It can’t win until you enter its price, weight, washes survived, feel and ease of ironing.",
+  ]
+  for figure in Figure.all { tab.type("{figure.label}, Unnamed plum sheet", "1") }
+  expect tab.texts(css(".ticket"))
+    == ["1st place", "2nd place", "4th place", "3rd place", "5th place"]
+}
+
 test "clearing any one of the winner's figures takes its win away" {
   tab = open_tab("/")
   label = each("Price", "Weight", "Washes survived", "Feel", "Ease of ironing")

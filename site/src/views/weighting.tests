@@ -41,6 +41,20 @@ test "a missing mark keeps a sheet out even when it's weighted at zero" {
   expect tab.texts(css(".ticket")) == ["1st place", "Incomplete", "2nd place", "Incomplete"]
 }
 
+test "any one weight is enough to rank the sheets" {
+  (kept, places) = each(
+    ("cost per use", "3rd 2nd 1st –"),
+    ("feel", "1st 2nd 3rd –"),
+    ("ease of ironing", "1st 1st 3rd –"),
+  )
+  tab = open_tab("/")
+  for name in ["cost per use", "feel", "ease of ironing"] {
+    tab.type("Weight given to {name}", if name == kept { "1" } else { "0" })
+  }
+
+  expect tab.texts(css(".race .place")).join(" ") == places
+}
+
 test "with everything at zero, nothing wins" {
   tab = open_tab("/")
   expect tab.count(css(".ticket.won")) == 1

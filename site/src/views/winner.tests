@@ -42,6 +42,22 @@ test "a sheet with a gap at the front of the book leaves the same verdict as no 
   expect tab.count(css(".outlook .rate")) == 1
 }
 
+test "each of two tied winners has its own cutting, ticket, row and limit" {
+  tab = open_tab("/")
+  tab.type(slider, "0")
+
+  // It's the twill at a third of the price and a third of the life, so any loss puts it ahead.
+  figures = [("Price", "4.50"), ("Weight", "1.75"), ("Washes survived", "100"), ("Feel", "9")]
+  for (label, text) in figures { tab.type("{label}, Harbor Percale", text) }
+  expect tab.texts(css(".outlook")) == [
+    "Heritage Twill would give up first place to Harbor Percale if losses rose to 0.1% a trip.",
+    "Harbor Percale keeps first place at every loss rate.",
+  ]
+  expect tab.count(css(".winner .cutting")) == 2 and tab.count(css(".ticket.won")) == 2
+  expect tab.attribute(css(".race .thread-madder"), "style") == "--row: 1;"
+  expect tab.texts(css(".ribbon .tied")) == ["Heritage Twill and Harbor Percale"]
+}
+
 test "the winner's cost is set against the cheapest" {
   tab = open_tab("/")
   expect tab.texts(css(".premium"))
