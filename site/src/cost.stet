@@ -118,6 +118,8 @@ pub fn Cloth.bill(self, tariff: Tariff, loss: Loss) -> Bill {
   laundering = cents_per_thousand(laundering_cost(@weight, tariff))
   without_losses = cents_per_thousand(@cost_per_use(tariff, 0))
   total = cents_per_thousand(@cost_per_use(tariff, loss))
+
+  // Each of these is the difference of two rounded totals.
   proof rounding_loses_under_a_cent(without_losses - laundering, @price, expected_uses(@washes, 0))
   proof rounding_loses_under_a_cent(total - laundering, @price, expected_uses(@washes, loss))
   Bill { wear: without_losses - laundering, losses: total - without_losses, laundering, total }

@@ -100,7 +100,6 @@ pub proof fn a_complete_sheet_means_a_winner(comparison: Comparison, loss: Loss)
   claim not winners_at(comparison, loss).is_empty()
 
   a_complete_sheet_means_a_first_place(comparison, loss)
-  prove wins(comparison, loss, comparison.places(loss).find(1) else 0)
 }
 
 // Where a sheet isn't first, there's another to name, and each one that's named scores higher.
@@ -134,18 +133,13 @@ pub proof fn on_cost_alone_the_cheapest_wins(comparison: Comparison, loss: Loss)
   spec full_marks = comparison.priorities.cost * million
   if lowest(costs) is some(least) and full_marks > 0 {
     spec cheapest = costs.find(least) else 0
+
+    // A winner has to match this, and a dearer sheet's share rounds down to less.
     prove scores[cheapest]?.cost == full_marks
     prove every winner in winners_at(comparison, loss) { winner.cost == least } by {
-      prove wins(comparison, loss, winner.at)
       prove costs[winner.at] == winner.cost
       prove not outscores(scores[cheapest], winner.score)
       prove full_marks * least / winner.cost >= full_marks
-    }
-
-    prove every at, sheet in comparison.sheets {
-      if sheet.figures() is some(rival) {
-        least <= rival.cloth.cost_per_use(comparison.tariff, loss)
-      }
     }
   }
 }

@@ -96,6 +96,8 @@ pub spec fn wins(comparison: Comparison, loss: Loss, at: Int) -> Bool {
 
 // The positions of the sheets that win, in the order they were entered.
 pub spec fn winning_positions(comparison: Comparison, loss: Loss) -> [Int] {
+  claim every at: Int { result.has(at) == wins(comparison, loss, at) }
+
   range_list(0, comparison.sheets.size).filter(at => wins(comparison, loss, at))
 }
 
