@@ -136,12 +136,20 @@ pub proof fn the_leaders_win(comparison: Comparison, loss: Loss) {
 }
 
 // Returns the sheets to buy. With nothing weighted, every sheet ties, and none has won anything.
-pub fn winners_at(comparison: Comparison, loss: Loss) -> List<Standing> {
+// It takes the standings so that a move of the slider doesn't rank the sheets twice.
+pub fn winners_among(standings: [Standing], comparison: Comparison, loss: Loss) -> List<Standing> {
+  proved require standings == standings_at(comparison, loss)
   claim result.map(winner => Int(winner.at)) == winning_positions(comparison, loss)
   claim every winner in result { winner.is_true_of(comparison, loss) }
   claim never panics
 
   if comparison.priorities.total() == 0 { return [] }
   proof the_leaders_win(comparison, loss)
-  leaders(standings_at(comparison, loss))
+  leaders(standings)
+}
+
+pub fn winners_at(comparison: Comparison, loss: Loss) -> List<Standing> {
+  claim never panics
+
+  winners_among(standings_at(comparison, loss), comparison, loss)
 }

@@ -7,7 +7,7 @@ import ./handover { Forecast }
 import ./ranking { Priorities }
 import ./samples
 import ./sheet { Sheet, Thread }
-import ./standings { standings_at, winners_at }
+import ./standings { standings_at, winners_among }
 import ./units { Units }
 
 // The slider stops at 10% a trip, by which point a sheet makes ten trips at most.
@@ -32,7 +32,7 @@ pub live currency = @book.units.currency
 pub live forecast = Forecast(@comparison)
 pub live standings = standings_at(@comparison, @loss)
 pub live is_unweighted = @comparison.priorities.total() == 0
-pub live winners = winners_at(@comparison, @loss)
+pub live winners = winners_among(@standings, @comparison, @loss)
 
 pub fn set_loss(rate: SliderLoss) { @saved_loss.set(rate) }
 
