@@ -28,22 +28,47 @@ The cheapest sheet to use gets 100 for cost, and the others get 100 × its cost 
 
 These are proved for every figure that the page accepts, in the same whole-number arithmetic that it runs.
 
-| Rule | Where, in site/src |
+| Cost | Where, in site/src |
 |-|-|
 | Cost per use is the price over the expected trips, plus washing and drying by weight, and those two are never free. | cost.stet |
 | Raising losses never makes a sheet cheaper to use. | cost.stet |
-| Changing something that's weighted at zero changes no score and no place. With cost at zero, that covers prices, weights, washes, rates and losses. | promises.stet |
-| A sheet with a missing figure has no score and no place, so it can't come first. Adding one to the end of the list changes no other sheet's score. | ranking.stet, standings.stet, promises.stet |
-| A complete sheet is first exactly when none scores higher, and some sheet is first whenever one is complete. | ranking.stet, promises.stet |
+| In the ledger, washing and drying is weight times the rates, to the nearest cent. Wearing out is the price over the washes, to within a cent. Going missing is what losses add to the total. The three add up to the total exactly. | cost.stet |
+
+| Ranking | Where |
+|-|-|
+| Each part of a score follows the formula above. | ranking.stet |
+| A sheet's place is one more than the number of sheets that score higher. So it's ahead of another exactly when it outscores it. | ranking.stet, promises.stet |
+| Changing the value of something that's weighted at zero changes no score and no place. With cost at zero, that covers prices, weights, washes, rates and losses. | promises.stet |
+| A sheet with a missing figure has no score and no place. Wherever it is in the list, the others have the scores and places that they'd have without it. | ranking.stet, promises.stet |
 | A sheet never outscores one that's as cheap to use and is marked as well on both counts. | promises.stet |
-| The rates found for the winner's sentence are the nearest above and below the slider's, in steps of 0.1% from 0% to 100%, at which it isn't first. If none is found, there's none. | handover.stet |
-| The parts of a cost in the ledger add up to its total, to the cent. | cost.stet |
+| The standings have each complete sheet exactly once, best first, with its own figures, cost, score and place. | standings.stet |
 
-These are only tested:
+| The winner | Where |
+|-|-|
+| If anything has a weight, the winners are exactly the complete sheets that none outscores, and there's one whenever a sheet is complete. If nothing has, there's none. | standings.stet, promises.stet |
+| If only cost has a weight, no complete sheet is cheaper to use than a winner. | promises.stet |
+| The winner's sentence gives the nearest rates above and below the slider's at which it isn't first, in steps of 0.1% from 0% to 100%. If it gives none, there's none. | handover.stet, verdict.stet |
+| The sheets that it says take over are the winners at that rate. There's at least one, and each scores higher there than the sheet that gives way. | verdict.stet, promises.stet |
+| The stretches of the chart's "Wins" band cover each rate once, and each has exactly the sheets that win at every rate in it. The band is only empty if there's no winner. | curves.stet |
 
-- That the scores follow the formula above, and that the rounded count of trips stays close to the exact series. Both are compared with floating-point models.
-- Reading what's typed, saving it, and the wording of the sentences, including which sheet they say takes over.
-- All that's drawn. Page tests read back the winner, the standings, the swatches, the chart and the ledger, and compare them with answers that were worked out separately.
+| Changing the book | Where |
+|-|-|
+| Entering a figure sets that figure of that sheet to what the text is read as, and changes nothing else. | entry.stet, book.stet |
+| Renaming, adding or removing a sheet does just that, and so does setting the weights, rates or units. Adding is only refused when the book is full, and no two sheets share a thread. | book.stet |
+| **Start afresh** and **Restore the samples** only act after a yes. Stet's claims about a page's handlers are experimental. | app.stet |
+
+No figures can cause a panic, such as an overflow, in working out the standings, the winners, the sentence's rates, the band or a line's costs in the ledger.
+
+The proofs stop at the values that the views are given. These are only tested:
+
+- **All that's drawn, and how the controls are wired.** That includes putting a score on the scale of 100, which sheet and figure a field sends its text to, and which sheet and rates a view asks about. Page tests read back the winner, the standings, the swatches, the chart and the ledger, and compare them with answers that were worked out separately.
+- **Reading what's typed.** It's only proved that the number is within its limits. Tests read back every value of every field, and compare short texts with a plain model.
+- **The wording.** The claims take on trust how a sheet gets its title and how titles are joined, and say nothing of why a lead is safe or what the winner costs over the cheapest.
+- **The chart's lines and axis.**
+- **That the rounded count of trips stays close to the exact series,** which is compared with a floating-point model.
+- **Saving,** and keeping two tabs the same.
+
+One rule is checked as the page runs. A saved book is tested against the limits, and for a repeated thread, each time that it's loaded. If it fails, the page says so and shows the samples.
 
 ## Where the brief is silent
 
@@ -51,6 +76,7 @@ These are only tested:
 - **Text that isn't a valid figure counts as missing.** A washing or drying rate can't be blank or zero, so there the old rate stands, and the page says so.
 - **Equal scores share a place,** since a tie-break could let in something that's weighted at zero. A sheet only gives up first place when it's beaten. With everything weighted at zero, there's no winner.
 - **The slider stops at 10%,** but the winner's sentence looks as far as 100%, and at lower rates too.
+- **The ledger rounds to cents.** Washing and drying shows as 0.00 if it's under half a cent for 1,000 uses, which takes a weight of 0.002 or less. It's still in the cost that's scored.
 - **Units are labels.** Choosing euros or kilograms converts nothing.
 - **Limits.** A price goes up to 999.99, a weight or a rate to 20, and washes to 999.
 
