@@ -1,4 +1,4 @@
-import test_tabs { css, open_tab, role }
+import test_tabs { css, open_blank_tab, open_tab, role }
 
 with test_tabs
 
@@ -35,4 +35,25 @@ test "washing can't be left out, and the old rate stands" {
   expect tab.texts(css(".ledger strong")) == totals
   expect tab.texts(css(".field p"))
     == ["Enter a number from 0.001 to 20.00, with up to 3 decimals. Until then, it stays at 0.09."]
+}
+
+test "a rate is kept even if the cursor never leaves its field" {
+  tab = open_tab("/")
+  tab.type("Washing costs you", "0.50")
+  tab.reload()
+  expect tab.value("Washing costs you") == "0.50"
+}
+
+test "a new rate counts when a finger drags the slider, which leaves the cursor where it was" {
+  tab = open_blank_tab()
+  tab.add_touch_screen()
+  tab.visit("/")
+  tab.type("Washing costs you", "0.50")
+  tab.finger_down(css("#loss"), 40, 18)
+  tab.finger_move(css("#loss"), 0, 18)
+  tab.finger_up()
+  expect tab.value("Sheets that vanish on each trip") == "0"
+
+  // The muslin's is $118.00 for wear, and 1,350 lb at $0.56.
+  expect tab.texts(css(".ledger strong")) == ["$874.00", "$951.64", "$1,025.00"]
 }
