@@ -1,0 +1,77 @@
+import test_tabs { css, open_tab }
+import ../cost { Cloth, Tariff }
+import ../display
+import ../samples
+
+// One field of each kind. `sample` is what it starts at, and `one` is how many small units make 1.
+table Field | label: Str                        | sample: Int | one: Int | is_rate: Bool {
+  washing   | "Washing costs you"               | 90          | 1000     | true
+  drying    | "Drying costs you"                | 60          | 1000     | true
+  price     | "Price, Heritage Twill"           | 1350        | 100      | false
+  weight    | "Weight, Heritage Twill"          | 1750        | 1000     | false
+  washes    | "Washes survived, Heritage Twill" | 300         | 1        | false
+  feel      | "Feel, Heritage Twill"            | 9           | 1        | false
+  ironing   | "Ease of ironing, Heritage Twill" | 8           | 1        | false
+}
+
+table Entry | text: Str | number: Int? {
+  three     | "3"       | 3
+  seven     | "7"       | 7
+  blank     | ""        | none
+  too_large | "7000"    | none
+}
+
+type Ending = stay | press_enter | press_tab | reload
+data Edit { field: Field, entry: Entry, ending: Ending }
+type Edits = List<Edit> where it.size <= 12
+
+fn cost_shown(figures: [Int?]) -> Text {
+  [some(washing), some(drying), some(price), some(weight), some(washes), some(_), some(_)] =
+    figures else return "incomplete"
+  cost = Cloth { price, weight, washes }.cost_per_use(Tariff { washing, drying }, samples.loss)
+  "{display.cost_of_a_use(cost, :dollars)} a use"
+}
+
+// Makes the edits on the page and in a plain list, and compares the two after each key and ending.
+fn check_edits(edits: [Edit]) {
+  tab = open_tab("/")
+  shown = css(".race .thread-indigo .cost")
+  var in_use = Field.all.map(field => some(field.sample))
+  var finished = copy in_use
+  for i, change in edits {
+    Edit { field, entry, ending } = change
+    if i > 0 and edits[i - 1].field != field { finished = in_use }
+    tab.type(field.label, entry.text)
+    in_use[Int(field)] = match entry.number {
+      some(number) => number * field.one
+      none if field.is_rate => finished[Int(field)]
+      none => none
+    }
+
+    expect tab.texts(shown) == [cost_shown(in_use)]
+    match ending {
+      :stay => continue
+      :press_enter => tab.press("enter")
+      :press_tab => tab.press("tab")
+      :reload => tab.reload()
+    }
+
+    finished = in_use
+    expect tab.texts(shown) == [cost_shown(in_use)]
+  }
+}
+
+test "a number that a field takes is used and saved at once, however the edit ends" (edits: Edits)
+    with test_tabs {
+  set_time_limit(120s)
+  check_edits(edits)
+}
+
+test "a refused rate falls back on the last one that was finished" with test_tabs {
+  field = each(Field.washing, Field.drying)
+  check_edits([
+    Edit { field, entry: :three, ending: each(Ending.stay, :press_enter, :press_tab, :reload) },
+    Edit { field, entry: :seven, ending: :stay },
+    Edit { field, entry: :too_large, ending: :reload },
+  ])
+}
