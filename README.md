@@ -73,7 +73,7 @@ One rule is checked as the page runs. A saved book is tested against the limits,
 ## Where the brief is silent
 
 - **A missing figure keeps a sheet out even if it's weighted at zero.** Two of the brief's rules meet here, and this is the safer reading. A name isn't a figure.
-- **Text that isn't a valid figure counts as missing.** A washing or drying rate can't be blank or zero, so there the old rate stands, and the page says so.
+- **Text that isn't a valid figure counts as missing.** Every number counts and is saved as it's typed. A washing or drying rate can't be blank or zero, so there the rate from before the edit stands, and the page says so.
 - **Equal scores share a place,** since a tie-break could let in something that's weighted at zero. A sheet only gives up first place when it's beaten. With everything weighted at zero, there's no winner.
 - **The slider stops at 10%,** but the winner's sentence looks as far as 100%, and at lower rates too.
 - **The ledger rounds to cents.** Washing and drying shows as 0.00 if it's under half a cent for 1,000 uses, which takes a weight of 0.002 or less. It's still in the cost that's scored.

@@ -87,9 +87,18 @@ view Rates() {
   </div>
 }
 
-// A rate can't be missing, so the old one stands until a good one is finished. If each key counted,
-// a refused "150" would leave behind the 15 that was typed on the way.
+// A rate counts at each key, since a reload or a finger on the slider never finishes the edit. It
+// can't be missing, so text that's refused brings back the rate from before the edit. Otherwise
+// "150" would leave behind the 15 that was typed on the way.
 view RateField(label: Str, rate: Rate, on.set: Rate) {
+  var before_edit: Rate? = none
+
+  fn enter(text: Str) {
+    fallback = @before_edit else rate
+    @before_edit = fallback
+    on.set(rate_scale.read(text) else fallback)
+  }
+
   <NumberField
     label={label}
     full_label={label}
@@ -98,6 +107,7 @@ view RateField(label: Str, rate: Rate, on.set: Rate) {
     prefix={state.currency.sign}
     suffix="per {state.book.units.weight.name}"
     is_required={true}
-    on.finish={if rate_scale.read(value) is some(units) { on.set(units) }}
+    on.type={enter(value)}
+    on.finish={@before_edit = none}
   />
 }
