@@ -57,3 +57,23 @@ test "a new rate counts when a finger drags the slider, which leaves the cursor 
   // The muslin's is $118.00 for wear, and 1,350 lb at $0.56.
   expect tab.texts(css(".ledger strong")) == ["$874.00", "$951.64", "$1,025.00"]
 }
+
+test "a refused rate doesn't bring back one that another tab has since replaced" {
+  (first, second) = (open_tab("/"), open_tab("/"))
+  first.type("Washing costs you", "3")
+  second.type("Washing costs you", "7")
+  second.press("tab")
+  first.type("Washing costs you", "oops")
+  expect second.value("Washing costs you") == "7.00"
+}
+
+test "a rate that's typed a key at a time leaves none of its first digits behind" {
+  tab = open_tab("/")
+  totals = tab.texts(css(".ledger strong"))
+  tab.type("Washing costs you", "")
+  for digit in ["1", "5", "0"] { tab.press(digit) }
+  expect tab.value("Washing costs you") == "150" and tab.texts(css(".ledger strong")) == totals
+  tab.press("backspace")
+  tab.reload()
+  expect tab.value("Washing costs you") == "15.00"
+}

@@ -1,3 +1,4 @@
+import random
 import test_tabs { css, open_tab }
 import ../cost { Cloth, Tariff }
 import ../display
@@ -23,7 +24,6 @@ table Entry | text: Str | number: Int? {
 
 type Ending = stay | press_enter | press_tab | reload
 data Edit { field: Field, entry: Entry, ending: Ending }
-type Edits = List<Edit> where it.size <= 12
 
 fn cost_shown(figures: [Int?]) -> Text {
   [some(washing), some(drying), some(price), some(weight), some(washes), some(_), some(_)] =
@@ -61,9 +61,21 @@ fn check_edits(edits: [Edit]) {
   }
 }
 
-test "a number that a field takes is used and saved at once, however the edit ends" (edits: Edits)
-    with test_tabs {
+test "a number that a field takes is used and saved at once, however the edit ends" with test_tabs {
   set_time_limit(120s)
+
+  // Opening a page is slow, so one session has every possible edit, in a drawn order.
+  var edits = List<Edit>()
+  for field in Field.all {
+    for entry in Entry.all {
+      for ending in Ending.all { edits.push(Edit { field, entry, ending }) }
+    }
+  }
+
+  var rng = random.new(1)
+  rng.shuffle(edit edits)
+  is_field_by_field = each(false, true)
+  if is_field_by_field { edits.sort_by(it => Int(it.field)) }
   check_edits(edits)
 }
 
