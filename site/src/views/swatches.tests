@@ -76,6 +76,13 @@ test "a mistyped figure stays in its field with advice, and counts as missing" {
   expect tab.texts(css(".winner h2")) == ["Heritage Twill"]
 }
 
+test "a price that's pasted with a no-break space still counts" {
+  tab = open_tab("/")
+  tab.type("Price, Heritage Twill", each("13.50\u{a0}", "\u{202f}13.50", "\u{feff}$13.50"))
+  expect tab.texts(css(".winner h2")) == ["Heritage Twill"]
+  expect tab.texts(css(".thread-indigo .outcome strong")) == ["$0.349 a use"]
+}
+
 test "a sheet needs no name to win" {
   tab = open_tab("/")
   tab.type("Name of the indigo sheet", " ")
