@@ -1,4 +1,5 @@
 // Reads the figures that the owner types, and writes them back.
+import unicode
 import ./cost { max_price, max_rate, max_washes, max_weight }
 import ./display
 import ./sheet { Sheet, top_mark }
@@ -11,7 +12,7 @@ pub data Scale { places: Size, most: Int }
 pub fn Scale.read(self, text: Str) -> Int? {
   claim if result is some(units) { 1 <= units <= @most }
 
-  typed = without_currency_sign(text.trim()).replace(",", ".")
+  typed = without_currency_sign(unicode.trim(text)).replace(",", ".")
   (whole, after_point) = typed.cut('.')
   fraction = after_point else ""
   if fraction.size > @places { return none }
