@@ -32,6 +32,7 @@ These are proved for every figure that the page accepts, in the same whole-numbe
 |-|-|
 | Cost per use is the price over the expected trips, plus washing and drying by weight, and those two are never free. | cost.stet |
 | Raising losses never makes a sheet cheaper to use. | cost.stet |
+| A lower price, a lighter cloth or more washes never makes a sheet dearer to use. | cost.stet |
 | In the ledger, washing and drying is weight times the rates, to the nearest cent. Wearing out is the price over the washes, to within a cent. Going missing is what losses add to the total. The three add up to the total exactly. | cost.stet |
 
 | Ranking | Where |

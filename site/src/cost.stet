@@ -143,3 +143,24 @@ pub proof fn losses_never_make_a_sheet_cheaper(
 
   losses_shorten_life(cloth.washes, low, high)
 }
+
+proof fn more_washes_never_shorten_life(fewer: Int, more: Int, loss: Loss) {
+  require fewer <= more
+  claim million <= uses_left(fewer, loss) <= uses_left(more, loss)
+
+  if more > 1 { more_washes_never_shorten_life(fewer - 1, more - 1, loss) }
+}
+
+// Rounding can make two such sheets cost the same, but it can't favor the worse one.
+pub proof fn a_better_cloth_is_never_dearer(
+  better: Cloth,
+  worse: Cloth,
+  tariff: Tariff,
+  loss: Loss,
+) {
+  require better.price <= worse.price and better.weight <= worse.weight
+  require better.washes >= worse.washes
+  claim better.cost_per_use(tariff, loss) <= worse.cost_per_use(tariff, loss)
+
+  more_washes_never_shorten_life(worse.washes, better.washes, loss)
+}
