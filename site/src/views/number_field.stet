@@ -1,7 +1,7 @@
 import ../entry { Scale }
 
-// A ruled line with a label and a number. `on.type` has the text at each key, and `on.finish` has
-// it once the person has pressed Enter or left the field.
+// A ruled line with a label and a number. `on.type` has the text at each key, and `on.finish` comes
+// once the person has pressed Enter or left the field.
 pub view NumberField(
   label: Str,
   full_label: Str,
@@ -11,7 +11,7 @@ pub view NumberField(
   suffix: Str = "",
   is_required: Bool = false,
   on.type: Text,
-  on.finish: Text,
+  on.finish,
 ) {
   // What's typed stays as it is, so that "1." isn't rewritten to "1.00" under the cursor.
   var draft: Text? = none
@@ -34,7 +34,7 @@ pub view NumberField(
           @draft = copy value
           on.type(value)
         }
-        on.change={on.finish(value)}
+        on.change={on.finish()}
         on.blur={if not @is_invalid { @draft = none }}
       />
       <span class="unit">{suffix}</span>
