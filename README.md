@@ -16,17 +16,6 @@ It's written in Stet, whose pages are experimental. It has only been tried in Ch
     stet prove          # proves the claims
     stet release        # writes the site to site/dist
 
-## Questions for the owner
-
-Every claim below allows each of these. The first two can change which sheet the page says to buy, so settle them before a release.
-
-1. **May a sheet that doesn't win decide which one does?** It can, since cost is scored against the cheapest sheet. With the samples at 2% lost, the percale wins. Add a $2 sheet of 0.8 lb and 30 washes, marked 1 and 1, and the twill wins, and leads until 6.3% instead of 1.5%. Scoring cost against a fixed figure, such as what a use costs you today, would stop that. It's one more figure to enter, and changes every score.
-2. **Should a missing figure keep a sheet out even if it's weighted at zero?** Two of the brief's rules meet here, and the page keeps it out. Through the first question, that can move other sheets too. With ironing at zero and 1.4% lost, erasing the muslin's mark for ironing passes the win from the twill to the percale. The other reading is to ask only for the figures that have a weight.
-3. **Should the sturdier of two like sheets win when it saves under a millionth of a dollar a use?** Costs are cut to millionths, so they tie, and near that edge the tie can come and go. The twill alone against a copy of 290 washes ties at 4.4%, leads at 4.5% and 4.6%, and ties from 4.7%. The band and the sentence report each change. Breaking such ties by washes would name one winner, on a difference that can't be seen.
-4. **Should sheets with the same name be told apart?** As it is, the twill can "give up first place to Heritage Twill". The page could add each one's color to its title.
-5. **Should a price with another currency's sign be refused?** "€13.50" in a book of dollars is taken as $13.50.
-6. **Should more be kept?** A typo replaces the figure that was saved, so after a reload its field is blank. A removed sheet can only be put back for ten seconds, and not after a reload. A browser that's killed can lose its last minute of saves. Keeping each of these would change what's saved.
-
 ## How it's worked out
 
 A sheet that survives *n* washes, and has a chance *p* of vanishing on each trip, makes 1 + (1 − *p*) + … + (1 − *p*)ⁿ⁻¹ trips on average.
@@ -85,11 +74,17 @@ One rule is checked as the page runs. A saved book is tested against the limits,
 ## Where the brief is silent
 
 - **A name isn't a figure,** so a sheet can win without one.
+- **Sheets whose titles would be exactly the same** are each followed by their thread, as in "Heritage Twill (madder)", whether they're complete or not. The names stay as they were typed.
+- **A missing figure keeps a sheet out,** even when it's weighted at zero.
 - **Text that isn't a valid figure counts as missing.** Every number counts and is saved as it's typed. A washing or drying rate can't be blank or zero, so there the rate from before the edit stands, and the page says so.
+- **A price or a rate may begin with the book's own sign,** with or without a space after it. Any other sign is refused, and so is a sign on any other figure.
+- **A third sheet never decides the order of two others,** though a new cheapest one lowers both of their scores.
+- **Costs that are equal to the millionth tie,** so between two very like sheets a tie can come and go as losses rise.
 - **Equal scores share a place,** since a tie-break could let in something that's weighted at zero. A sheet only gives up first place when it's beaten. With everything weighted at zero, there's no winner.
 - **The slider stops at 10%,** but the winner's sentence looks as far as 100%, and at lower rates too.
 - **The ledger rounds to cents.** Washing and drying shows as 0.00 if it's under half a cent for 1,000 uses, which takes a weight of 0.002 or less. It's still in the cost that's scored.
 - **Units are labels.** Choosing euros or kilograms converts nothing.
+- **Only the book as it stands and the loss rate are saved.** A mistyped figure is blank after a reload, and a removed sheet can only be put back while its notice shows.
 - **Limits.** A price goes up to 999.99, a weight or a rate to 20, and washes to 999. A mark is a whole number from 1 to 10.
 
 ## The code
