@@ -84,3 +84,29 @@ test "a rate at the very end of the slider can be pressed" {
   tab.click("10.0%")
   expect tab.value(slider) == "100"
 }
+
+test "a cheap quote that comes third doesn't change the winner" {
+  tab = open_tab("/")
+  tab.type(slider, "19")
+  expect tab.texts(css(".winner h2")) == ["Harbor Percale"]
+
+  tab.click("Add a sheet")
+  tab.type("Name of the plum sheet", "Bargain Poly")
+  figures = [
+    ("Price", "4.00"), ("Weight", "1.10"), ("Washes survived", "80"), ("Feel", "2"),
+    ("Ease of ironing", "3"),
+  ]
+  for (label, text) in figures { tab.type("{label}, Bargain Poly", text) }
+  expect tab.texts(css(".thread-plum .ticket")) == ["3rd place"]
+  expect tab.texts(css(".winner h2")) == ["Harbor Percale"]
+}
+
+test "erasing a mark of a sheet that's losing doesn't change the winner" {
+  tab = open_tab("/")
+  tab.type("Weight given to ease of ironing", "0")
+  tab.type(slider, "14")
+  before = tab.texts(css(".winner h2, .outlook"))
+  tab.type("Ease of ironing, Everyday Muslin", "")
+  expect tab.texts(css(".thread-moss .ticket")) == ["Incomplete"]
+  expect tab.texts(css(".winner h2, .outlook")) == before
+}
