@@ -79,6 +79,11 @@ pub proof fn a_complete_sheet_means_a_first_place(comparison: Comparison, loss: 
   prove comparison.places(loss)[best] == 1
 }
 
+spec fn is_ahead(comparison: Comparison, loss: Loss, one: Size, other: Size) -> Bool {
+  places = comparison.places(loss)
+  places[one] is some(place) and places[other] is some(other_place) and place < other_place
+}
+
 // A sheet is placed ahead of another exactly when it scores higher, so equal scores share a place.
 pub proof fn places_follow_scores(comparison: Comparison, loss: Loss, one: Size, other: Size) {
   spec scores = comparison.scores(loss)
@@ -91,6 +96,24 @@ pub proof fn places_follow_scores(comparison: Comparison, loss: Loss, one: Size,
     and places[other] is some(other_place)
     and scores[other] is some(other_score)
     and (place < other_place) == outscores(scores[one], other_score)
+}
+
+// Two complete sheets are in the same order in any two books that have them both, whatever else
+// is in each. The two can be swapped, so this covers being level and being behind as well.
+pub proof fn no_third_sheet_decides_the_order(
+  a: Comparison,
+  b: Comparison,
+  loss: Loss,
+  in_a: (Size, Size),
+  in_b: (Size, Size),
+) {
+  require a.priorities == b.priorities and a.tariff == b.tariff
+  require a.sheets.get(in_a.0) is some(one) and not one.has_gap() and b.sheets.get(in_b.0) == one
+  require a.sheets.get(in_a.1) is some(two) and not two.has_gap() and b.sheets.get(in_b.1) == two
+  claim is_ahead(a, loss, in_a.0, in_a.1) == is_ahead(b, loss, in_b.0, in_b.1)
+
+  places_follow_scores(a, loss, in_a.0, in_a.1)
+  places_follow_scores(b, loss, in_b.0, in_b.1)
 }
 
 // So the page can't meet its other promises by never naming a winner.
