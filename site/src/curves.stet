@@ -62,11 +62,10 @@ pub fn Axis.around(values: [F64], finest_step: F64) -> Axis {
   step = round_step((high - low) / 5.0, finest_step)
   first = (low / step).floor().to_int() else panic("a chart's values are finite")
   last = (high / step).ceil().to_int() else panic("a chart's values are finite")
-  if first == last {
-    Axis { step, first: max(first - 1, 0), last: max(last, 1) }
-  } else {
-    Axis { step, first, last }
-  }
+  if first < last { return Axis { step, first, last } }
+
+  // A flat line runs along the top, unless it's at zero.
+  if last == 0 { Axis { step, first: 0, last: 1 } } else { Axis { step, first: last - 1, last } }
 }
 
 fn round_step(at_least: F64, finest_step: F64) -> F64 {

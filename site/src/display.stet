@@ -24,14 +24,20 @@ pub fn cost_of_a_use(millionths: Int, currency: Currency) -> Text {
 
 pub fn money(cents: Int, currency: Currency) -> Text { "{currency.sign}{decimal(cents, 2)}" }
 
-// Puts points on a scale from 0 to 100.
+// Puts points on a scale where full marks are 100.
 pub fn out_of_100(points: Int, priorities: Priorities) -> F64 {
   if priorities.total() == 0 { return 0.0 }
   F64(100 * points) / F64(priorities.total() * million)
 }
 
+// Writes a number with a true minus sign, unless it rounds to zero.
+pub fn signed(number: F64, places: Size) -> Text {
+  digits = number.abs().to_fixed(places)
+  if number < 0.0 and digits != 0.0.to_fixed(places) { "−{digits}" } else { digits }
+}
+
 pub fn score(points: Int, priorities: Priorities) -> Text {
-  out_of_100(points, priorities).to_fixed(1)
+  signed(out_of_100(points, priorities), 1)
 }
 
 pub table ordinal(place: Int) -> Text {
@@ -49,6 +55,8 @@ pub fn series(items: [Text]) -> Text {
 }
 
 expect series(["a"]) == "a" and series(["a", "b", "c"]) == "a, b and c"
+expect signed(-50.0, 1) == "−50.0" and signed(-0.06, 1) == "−0.1" and signed(20.0, 0) == "20"
+expect signed(each(-0.04, -0.0, 0.0, 0.04), 1) == "0.0"
 expect money(161_251, :dollars) == "$1,612.51"
 expect decimal(1305, 2) == "13.05" and decimal(7, 0) == "7" and percent(5) == "0.5%"
 expect cost_of_a_use(349_499, :dollars) == "$0.349" and cost_of_a_use(999_500, :euros) == "€1.000"

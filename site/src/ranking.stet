@@ -12,7 +12,10 @@ pub fn Priorities.total(self) -> Int { @cost + @feel + @ironing }
 
 // A sheet can earn up to a million points for each step of a priority.
 pub type Points = Int where 0 <= it <= top_priority * million
-pub data Score { cost: Points, feel: Points, ironing: Points }
+
+// Cost can score below zero. No cost can reach this lower limit, which only keeps sums in range.
+pub type CostPoints = Int where -15 * top_priority * million <= it <= top_priority * million
+pub data Score { cost: CostPoints, feel: Points, ironing: Points }
 
 pub fn Score.total(self) -> Int { @cost + @feel + @ironing }
 

@@ -60,7 +60,7 @@ view Plot(lines: [Curve], measure: Measure) {
             if measure is :cost {
               "{state.currency.sign}{tick.to_fixed(2)}"
             } else {
-              {tick.to_fixed(0)}
+              {display.signed(tick, 0)}
             }
           </span>
         </div>

@@ -1,4 +1,5 @@
 // The standings, as bars that slide past each other.
+import ../bar { Bar }
 import ../display
 import ../sheet { Sheet }
 import ../standings { Standing }
@@ -35,6 +36,7 @@ pub view Race() {
 
 view Runner(standing: Standing) {
   live priorities = state.comparison.priorities
+  live bar = Bar(standing.score)
 
   <span class="place">
     if state.is_unweighted { "–" } else { {display.ordinal(standing.place)} }
@@ -43,12 +45,9 @@ view Runner(standing: Standing) {
   <span class="cost">"{display.cost_of_a_use(standing.cost, state.currency)} a use"</span>
   <span class="score">{display.score(standing.score.total(), @priorities)}</span>
   <span class="bar">
-    <i class="for-cost" style.width="{display.out_of_100(standing.score.cost, @priorities)}%"></i>
-    <i class="for-feel" style.width="{display.out_of_100(standing.score.feel, @priorities)}%"></i>
-    <i
-      class="for-ironing"
-      style.width="{display.out_of_100(standing.score.ironing, @priorities)}%"
-    ></i>
+    <i class="for-cost" style.width="{display.out_of_100(@bar.cost, @priorities)}%"></i>
+    <i class="for-feel" style.width="{display.out_of_100(@bar.feel, @priorities)}%"></i>
+    <i class="for-ironing" style.width="{display.out_of_100(@bar.ironing, @priorities)}%"></i>
   </span>
 }
 
