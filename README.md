@@ -22,7 +22,11 @@ A sheet that survives *n* washes, and has a chance *p* of vanishing on each trip
 
     cost per use = price ÷ trips + weight × (washing rate + drying rate)
 
-The cheapest sheet to use gets 100 for cost, and the others get 100 × its cost ÷ theirs. A mark of 7 gets 70. The score is the weighted average of the three. Since cost is judged against the cheapest sheet, adding a cheaper one can change the order of the others.
+The cheapest complete sheet gets 100 for cost, and each doubling of cost per use takes off 50, smoothly. There's no floor, so four times the cheapest gets 0, and eight times gets −50.
+
+    score for cost = 100 − 50 × log₂(its cost ÷ the cheapest's)
+
+A mark of 7 gets 70. The score is the weighted average of the three. A new cheapest sheet takes the same number of points from every other, so it can't change their order.
 
 ## The rules, and what's proved
 
@@ -78,7 +82,7 @@ One rule is checked as the page runs. A saved book is tested against the limits,
 - **A missing figure keeps a sheet out,** even when it's weighted at zero.
 - **Text that isn't a valid figure counts as missing.** Every number counts and is saved as it's typed. A washing or drying rate can't be blank or zero, so there the rate from before the edit stands, and the page says so.
 - **A price or a rate may begin with the book's own sign,** with or without a space after it. Any other sign is refused, and so is a sign on any other figure.
-- **A third sheet never decides the order of two others,** though a new cheapest one lowers both of their scores.
+- **A bar is as long as its score,** and is empty at zero or below. A cost that scores below zero shrinks the parts for feel and ironing in proportion.
 - **Costs that are equal to the millionth tie,** so between two very like sheets a tie can come and go as losses rise.
 - **Equal scores share a place,** since a tie-break could let in something that's weighted at zero. A sheet only gives up first place when it's beaten. With everything weighted at zero, there's no winner.
 - **The slider stops at 10%,** but the winner's sentence looks as far as 100%, and at lower rates too.

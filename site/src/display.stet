@@ -1,6 +1,6 @@
 // How numbers are written on the page.
 import ./cost { Loss, Uses, million }
-import ./ranking { Priorities }
+import ./ranking { Priorities, full_marks }
 import ./units { Currency }
 
 // Writes a count of small units as a decimal, so that 1350 with two places is "13.50".
@@ -27,7 +27,7 @@ pub fn money(cents: Int, currency: Currency) -> Text { "{currency.sign}{decimal(
 // Puts points on a scale where full marks are 100.
 pub fn out_of_100(points: Int, priorities: Priorities) -> F64 {
   if priorities.total() == 0 { return 0.0 }
-  F64(100 * points) / F64(priorities.total() * million)
+  F64(100 * points) / F64(priorities.total() * full_marks)
 }
 
 // Writes a number with a true minus sign, unless it rounds to zero.

@@ -1,5 +1,6 @@
 // The promises about the ranking as a whole. Nothing here runs.
-import ./cost { Loss, million }
+import ./cost { Loss }
+import ./doublings { a_dearer_cost_has_more_doublings }
 import ./ranking { Comparison, Priorities, lowest, outscores }
 import ./sheet { Sheet }
 import ./standings { winners_at, wins }
@@ -19,11 +20,6 @@ pub proof fn zero_weight_has_no_effect(a: Comparison, a_loss: Loss, b: Compariso
   require a.priorities.cost == 0 or (a.tariff == b.tariff and a_loss == b_loss)
   claim a.scores(a_loss) == b.scores(b_loss)
   claim a.places(a_loss) == b.places(b_loss)
-}
-
-proof fn a_larger_divisor_gives_less(amount: Int, small: Int, large: Int) {
-  require amount >= 0 and 0 < small <= large
-  claim amount / large <= amount / small
 }
 
 // Nobody is told to buy a sheet ahead of one that's as cheap to use, and is marked as well.
@@ -48,8 +44,9 @@ pub proof fn a_worse_sheet_never_scores_more(
     and scores[worse] is some(rival)
     and own.total() >= rival.total()
 
-  spec full_marks = comparison.priorities.cost * million * (lowest(costs) else 0)
-  a_larger_divisor_gives_less(full_marks, costs[better] else 0, costs[worse] else 0)
+  if costs[better] is some(low) and costs[worse] is some(high) and low < high {
+    a_dearer_cost_has_more_doublings(low, high)
+  }
 }
 
 // Wherever an incomplete sheet stands in the list, the others rank as if it weren't there.
@@ -153,16 +150,14 @@ pub proof fn on_cost_alone_the_cheapest_wins(comparison: Comparison, loss: Loss)
 
   spec costs = comparison.costs(loss)
   spec scores = comparison.scores(loss)
-  spec full_marks = comparison.priorities.cost * million
-  if lowest(costs) is some(least) and full_marks > 0 {
+  if lowest(costs) is some(least) and comparison.priorities.cost > 0 {
     spec cheapest = costs.find(least) else 0
 
-    // A winner has to match this, and a dearer sheet's share rounds down to less.
-    prove scores[cheapest]?.cost == full_marks
+    // A winner has to match the cheapest sheet's score, and a dearer one falls short of it.
     prove every winner in winners_at(comparison, loss) { winner.cost == least } by {
       prove costs[winner.at] == winner.cost
       prove not outscores(scores[cheapest], winner.score)
-      prove full_marks * least / winner.cost >= full_marks
+      if least < winner.cost { a_dearer_cost_has_more_doublings(least, winner.cost) }
     }
   }
 }

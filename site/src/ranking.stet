@@ -1,6 +1,7 @@
 // Scores the sheets, and puts them in order. The promises that span several calls are in
 // promises.stet.
-import ./cost { Cost, Loss, Tariff, million }
+import ./cost { Cost, Loss, Tariff }
+import ./doublings { a_dearer_cost_has_more_doublings, doublings, one_doubling }
 import ./sheet { Sheet, top_mark }
 
 // The weights are called priorities here, to keep them apart from what a sheet weighs.
@@ -10,11 +11,13 @@ pub data Priorities { cost: Priority, feel: Priority, ironing: Priority }
 
 pub fn Priorities.total(self) -> Int { @cost + @feel + @ironing }
 
-// A sheet can earn up to a million points for each step of a priority.
-pub type Points = Int where 0 <= it <= top_priority * million
+// A sheet can earn up to this many points for each step of a priority.
+pub const full_marks = 2 * one_doubling
+
+pub type Points = Int where 0 <= it <= top_priority * full_marks
 
 // Cost can score below zero. No cost can reach this lower limit, which only keeps sums in range.
-pub type CostPoints = Int where -15 * top_priority * million <= it <= top_priority * million
+pub type CostPoints = Int where -15 * top_priority * full_marks <= it <= top_priority * full_marks
 pub data Score { cost: CostPoints, feel: Points, ironing: Points }
 
 pub fn Score.total(self) -> Int { @cost + @feel + @ironing }
@@ -44,14 +47,17 @@ pub fn lowest(costs: [Cost?]) -> Cost? {
   costs.filter_map(cost => cost).min()
 }
 
-// Cost is scored as it is in a tender: the cheapest sheet gets full marks, and one that costs twice
-// as much gets half.
+// The cheapest sheet gets full marks for cost, and each doubling takes off half of them. So a new
+// cheapest sheet takes the same from every other, and can't change their order.
 fn score(sheet: Sheet, cost: Cost?, cheapest: Cost?, priorities: Priorities) -> Score? {
   figures = try sheet.figures()
+  (own, least) = (try cost, try cheapest)
+  proof if least < own { a_dearer_cost_has_more_doublings(least, own) }
+  penalty = doublings(own) - doublings(least)
   Score {
-    cost: priorities.cost * million * (try cheapest) / (try cost),
-    feel: priorities.feel * million * figures.feel / top_mark,
-    ironing: priorities.ironing * million * figures.ironing / top_mark,
+    cost: priorities.cost * (full_marks - penalty),
+    feel: priorities.feel * full_marks * figures.feel / top_mark,
+    ironing: priorities.ironing * full_marks * figures.ironing / top_mark,
   }
 }
 
@@ -61,12 +67,12 @@ pub fn Comparison.scores(self, loss: Loss) -> List<Score?> {
   claim every at, sheet in @sheets { (result[at] is none) == sheet.has_gap() }
   claim every at, sheet in @sheets {
     if result[at] is some(earned) {
-      (sheet.feel is some(feel) and 10 * earned.feel == @priorities.feel * feel * million)
+      (sheet.feel is some(feel) and 10 * earned.feel == @priorities.feel * feel * full_marks)
         and (sheet.ironing is some(ease)
-          and 10 * earned.ironing == @priorities.ironing * ease * million)
+          and 10 * earned.ironing == @priorities.ironing * ease * full_marks)
         and @costs(loss)[at] is some(own)
         and lowest(@costs(loss)) is some(least)
-        and earned.cost == @priorities.cost * million * least / own
+        and earned.cost == @priorities.cost * (full_marks - (doublings(own) - doublings(least)))
     }
   }
 

@@ -4,9 +4,10 @@ import ./sheet { Figures }
 
 test "each part of a score is its mark times its weight" {
   comparison = compare([sturdy, cheap], Priorities { cost: 5, feel: 3, ironing: 2 })
+  tenth = full_marks / 10
   expect comparison.scores(0) == [
-    Score { cost: 5_000_000, feel: 2_400_000, ironing: 800_000 },
-    Score { cost: 2_500_000, feel: 1_500_000, ironing: 1_800_000 },
+    Score { cost: 50 * tenth, feel: 24 * tenth, ironing: 8 * tenth },
+    Score { cost: 25 * tenth, feel: 15 * tenth, ironing: 18 * tenth },
   ]
 }
 
@@ -19,6 +20,24 @@ test "a tie isn't broken by a cost that's weighted at zero" {
   dearer = Sheet { ..sturdy, price: 9000 }
   expect compare([dearer, cheap, sturdy], Priorities { cost: 0, feel: 1, ironing: 0 }).places(0)
     == [1, 3, 1]
+}
+
+test "five marks make up exactly for twice the cost, whatever else is in the book" {
+  twice_as_dear = Sheet { ..cheap, ironing: 9 }
+  third = Sheet { ..sturdy, price: each(1237, 1999, 9000), ironing: 1 }
+  priorities = Priorities { cost: 3, feel: 0, ironing: 3 }
+  expect compare([sturdy, twice_as_dear, third], priorities).places(0) == [1, 1, 3]
+}
+
+test "two millionths settle two of the dearest sheets, beside one of the cheapest" {
+  dearest = Sheet { ..sturdy, price: 99_999, washes: 1, weight: 20_000 }
+  sheets = [
+    dearest,
+    Sheet { ..dearest, weight: 19_999 },
+    Sheet { ..sturdy, price: 1, washes: 999, weight: 1 },
+  ]
+  comparison = Comparison { ..compare(sheets), tariff: Tariff { washing: 1, drying: 1 } }
+  expect comparison.places(0) == [3, 2, 1]
 }
 
 test "a full book is placed from first to fifth, and the place after a tie is skipped" {
@@ -73,13 +92,16 @@ test "costs and scores match a plain model" (
 ) {
   comparison = Comparison { sheets: all.map(sheet_with), tariff, priorities }
   costs = comparison.costs(loss).map(cost => F64(cost else 0) / 1e6)
-  totals = comparison.scores(loss).map(earned => F64(earned?.total() else 0) / 1e6)
+  totals = comparison.scores(loss).map(earned => F64(earned?.total() else 0) / F64(full_marks))
   for at, figures in all {
     // A cost is cut to a millionth, and the trips are too at each wash.
     expect (costs[at] - modeled_cost(figures, tariff, loss)).abs() <= 1e-6 * (1.0 + costs[at])
-    expected = F64(priorities.cost) * (costs.min() else 0.0) / costs[at]
+
+    // The score for cost is within 0.0002 of a point in 100.
+    for_cost = 1.0 - 0.5 * (costs[at] / (costs.min() else 0.0)).log2()
+    expected = F64(priorities.cost) * for_cost
       + F64(priorities.feel * figures.feel + priorities.ironing * figures.ironing) / 10.0
-    expect (totals[at] - expected).abs() <= 1e-6
+    expect (totals[at] - expected).abs() <= 2e-6 * F64(priorities.cost) + 1e-12
   }
 }
 

@@ -15,9 +15,9 @@ test "the score lines are drawn against their axis" {
   expect tab.texts(css(".tick")) == ["0%", "2%", "4%", "6%", "8%", "10%"]
   expect tab.texts(css(".gridline")) == ["60", "70", "80", "90", "100"]
 
-  // The twill scores 93.0, 79.4 and 67.7, and the muslin 73.0, 75.0 and 75.0.
-  expect samples_of(tab, "indigo") == ["0.0,17.5", "20.0,51.5", "100.0,80.8"]
-  expect samples_of(tab, "moss") == ["0.0,67.6", "20.0,62.5", "100.0,62.5"]
+  // The twill scores 93.0, 81.5 and 67.5, and the muslin 73.5, 75.0 and 75.0.
+  expect samples_of(tab, "indigo") == ["0.0,17.5", "20.0,46.1", "100.0,81.2"]
+  expect samples_of(tab, "moss") == ["0.0,66.2", "20.0,62.5", "100.0,62.5"]
 }
 
 test "the other tabs chart the cost and the working life" {
@@ -39,18 +39,18 @@ test "the plumb line and its knots follow the slider" {
   knot = tab.attribute(css(".knot.thread-moss"), "style") else ""
   expect knot.contains("left: 70%;") and knot.contains("top: 62.5%;")
 
-  // The twill scores 68.95 here.
-  expect (tab.attribute(css(".knot.thread-indigo"), "style") else "").contains("top: 77.6")
+  // The twill scores 69.35 here.
+  expect (tab.attribute(css(".knot.thread-indigo"), "style") else "").contains("top: 76.6")
 }
 
 test "the ribbon shows who wins at each rate" {
   tab = open_tab("/")
   expect tab.texts(css(".ribbon li")) == ["Heritage Twill", "Harbor Percale", "Everyday Muslin"]
   percale = css(".ribbon .thread-madder")
-  expect tab.attribute(percale, "data-tip") == "Harbor Percale: first from 1.5% to 4.7%"
-  expect tab.attribute(css(".ribbon .thread-indigo"), "style") == "width: 14.5%;"
-  expect tab.attribute(percale, "style") == "width: 33%;"
-  expect tab.attribute(css(".ribbon .thread-moss"), "style") == "width: 52.5%;"
+  expect tab.attribute(percale, "data-tip") == "Harbor Percale: first from 1.7% to 6.8%"
+  expect tab.attribute(css(".ribbon .thread-indigo"), "style") == "width: 16.5%;"
+  expect tab.attribute(percale, "style") == "width: 52%;"
+  expect tab.attribute(css(".ribbon .thread-moss"), "style") == "width: 31.5%;"
 
   tab.type("Weight given to cost per use", "0")
   tab.type("Weight given to feel", "0")

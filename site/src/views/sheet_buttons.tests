@@ -66,7 +66,7 @@ test "starting afresh asks first, keeps the weights, and leaves no mistyped text
   tab.type("Sheets that vanish on each trip", "80")
   tab.click("Restore the samples")
   tab.click("Replace mine")
-  expect titles(tab) == samples and tab.texts(css(".race .score")) == ["91.0", "86.2", "75.0"]
+  expect titles(tab) == samples and tab.texts(css(".race .score")) == ["91.6", "86.4", "75.0"]
 }
 
 test "backing out of restoring the samples keeps what was entered" {

@@ -8,7 +8,7 @@ test "each weight changes its own part of the score" {
   tab.type("Weight given to feel", "1")
   tab.type("Weight given to ease of ironing", "4")
   expect tab.texts(css(".share")) == ["67% of the score", "7% of the score", "27% of the score"]
-  expect tab.texts(css(".race .score")) == ["91.4", "91.6", "83.3"]
+  expect tab.texts(css(".race .score")) == ["92.1", "91.9", "83.3"]
 }
 
 test "with cost at zero, neither price nor losses move the scores" {

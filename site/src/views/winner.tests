@@ -4,29 +4,34 @@ with test_tabs
 
 const slider = "Sheets that vanish on each trip"
 
+const twill_leads: List<Text> = [
+  "Heritage Twill",
+  "It would give up first place to Harbor Percale if losses rose to 1.7% a trip.",
+]
+
 test "the winner holds first place right up to the rate that its sentence gives" {
   tab = open_tab("/")
   expect tab.texts(css(".outlook"))
-    == ["It would give up first place to Harbor Percale if losses rose to 1.5% a trip."]
-  tab.type(slider, "14")
+    == ["It would give up first place to Harbor Percale if losses rose to 1.7% a trip."]
+  tab.type(slider, "16")
   expect tab.texts(css(".winner h2")) == ["Heritage Twill"]
-  tab.type(slider, "15")
+  tab.type(slider, "17")
   expect tab.texts(css(".winner h2")) == ["Harbor Percale"]
   expect tab.texts(css(".outlook")) == [
-    "It would give up first place to Everyday Muslin if losses rose to 4.8%, or to Heritage Twill if they fell to 1.4%.",
+    "It would give up first place to Everyday Muslin if losses rose to 6.9%, or to Heritage Twill if they fell to 1.6%.",
   ]
 }
 
 test "pressing a rate in the sentence moves the slider there" {
   tab = open_tab("/")
-  tab.click("1.5%")
-  tab.click("4.8%")
-  expect tab.value(slider) == "48" and tab.is_focused(slider)
+  tab.click("1.7%")
+  tab.click("6.9%")
+  expect tab.value(slider) == "69" and tab.is_focused(slider)
   expect tab.texts(css(".winner h2")) == ["Everyday Muslin"]
   expect tab.count(css(".winner .cutting.thread-moss")) == 1
   expect tab.count(css(".ticket.won")) == 1 and tab.count(css(".thread-moss .ticket.won")) == 1
   expect tab.texts(css(".outlook")) == [
-    "It would give up first place to Harbor Percale if losses fell to 4.7%, but keeps it however high they go.",
+    "It would give up first place to Harbor Percale if losses fell to 6.8%, but keeps it however high they go.",
   ]
 }
 
@@ -34,7 +39,7 @@ test "a sheet with a gap at the front of the book leaves the same verdict as no 
   verdict = css(".winner h2, .outlook, .premium, .ribbon li")
   tab = open_tab("/")
   tab.type("Feel, Heritage Twill", "")
-  tab.type(slider, each("5", "60"))
+  tab.type(slider, each("5", "80"))
   with_a_gap = tab.texts(verdict)
   tab.click("Remove Heritage Twill")
   expect tab.texts(verdict) == with_a_gap
@@ -71,16 +76,16 @@ test "a rate that's past the end of the slider is given too, but can't be presse
   expect tab.count(css(".outlook button")) == 1
   tab.type("Price, Heritage Twill", "9")
   expect tab.texts(css(".outlook")) == ["It keeps first place at every loss rate."]
-  tab.type("Price, Heritage Twill", "9.50")
+  tab.type("Price, Heritage Twill", "10")
   expect tab.count(css(".outlook button")) == 0
   expect tab.texts(css(".outlook")) == [
-    "It would give up first place to Everyday Muslin if losses rose to 19.2% a trip. The slider stops at 10.0%.",
+    "It would give up first place to Everyday Muslin if losses rose to 25.3% a trip. The slider stops at 10.0%.",
   ]
 }
 
 test "a rate at the very end of the slider can be pressed" {
   tab = open_tab("/")
-  tab.type("Price, Heritage Twill", "9.81")
+  tab.type("Price, Heritage Twill", "10.48")
   tab.click("10.0%")
   expect tab.value(slider) == "100"
 }
@@ -88,7 +93,12 @@ test "a rate at the very end of the slider can be pressed" {
 test "a cheap quote that comes third doesn't change the winner" {
   tab = open_tab("/")
   tab.type(slider, "19")
-  expect tab.texts(css(".winner h2")) == ["Harbor Percale"]
+  verdict = tab.texts(css(".winner h2, .outlook"))
+  expect verdict == [
+    "Harbor Percale",
+    "It would give up first place to Everyday Muslin if losses rose to 6.9%, or to Heritage Twill if they fell to 1.6%.",
+  ]
+  expect tab.texts(css(".race .score")) == ["82.1", "82.8", "75.0"]
 
   tab.click("Add a sheet")
   tab.type("Name of the plum sheet", "Bargain Poly")
@@ -98,7 +108,8 @@ test "a cheap quote that comes third doesn't change the winner" {
   ]
   for (label, text) in figures { tab.type("{label}, Bargain Poly", text) }
   expect tab.texts(css(".thread-plum .ticket")) == ["3rd place"]
-  expect tab.texts(css(".winner h2")) == ["Harbor Percale"]
+  expect tab.texts(css(".winner h2, .outlook")) == verdict
+  expect tab.texts(css(".race .score")) == ["68.3", "69.0", "61.2", "62.0"]
 }
 
 test "erasing a mark of a sheet that's losing doesn't change the winner" {
@@ -106,7 +117,15 @@ test "erasing a mark of a sheet that's losing doesn't change the winner" {
   tab.type("Weight given to ease of ironing", "0")
   tab.type(slider, "14")
   before = tab.texts(css(".winner h2, .outlook"))
+  expect before == twill_leads
   tab.type("Ease of ironing, Everyday Muslin", "")
   expect tab.texts(css(".thread-moss .ticket")) == ["Incomplete"]
   expect tab.texts(css(".winner h2, .outlook")) == before
+}
+
+test "removing the cheapest sheet raises the other scores, and leaves the verdict" {
+  tab = open_tab("/")
+  tab.click("Remove Everyday Muslin")
+  expect tab.texts(css(".race .score")) == ["92.1", "87.0"]
+  expect tab.texts(css(".winner h2, .outlook")) == twill_leads
 }
