@@ -1,7 +1,7 @@
 // The promises about the ranking as a whole. Nothing here runs.
 import ./cost { Loss }
-import ./doublings { a_dearer_cost_has_more_doublings }
-import ./ranking { Comparison, Priorities, lowest, outscores }
+import ./doublings { a_dearer_cost_has_more_doublings, twice_the_cost_is_one_doubling }
+import ./ranking { Comparison, Priorities, full_marks, lowest, outscores }
 import ./sheet { Sheet }
 import ./standings { winners_at, wins }
 
@@ -111,6 +111,52 @@ pub proof fn no_third_sheet_decides_the_order(
 
   places_follow_scores(a, loss, in_a.0, in_a.1)
   places_follow_scores(b, loss, in_b.0, in_b.1)
+}
+
+// However dear two sheets with the same marks are, a millionth between them settles it.
+pub proof fn the_cheaper_of_two_like_sheets_is_ahead(
+  comparison: Comparison,
+  loss: Loss,
+  cheaper: Size,
+  dearer: Size,
+) {
+  spec sheets = comparison.sheets
+  spec costs = comparison.costs(loss)
+
+  require comparison.priorities.cost > 0 and cheaper < sheets.size and dearer < sheets.size
+  require sheets[cheaper].feel == sheets[dearer].feel
+  require sheets[cheaper].ironing == sheets[dearer].ironing
+  require costs[cheaper] is some(low) and costs[dearer] is some(high) and low < high
+
+  claim is_ahead(comparison, loss, cheaper, dearer)
+
+  a_dearer_cost_has_more_doublings(costs[cheaper] else 1, costs[dearer] else 1)
+  places_follow_scores(comparison, loss, cheaper, dearer)
+}
+
+// This gives the scale without the logarithm, which the formula's claim shares with the code.
+pub proof fn each_doubling_takes_off_half(
+  comparison: Comparison,
+  loss: Loss,
+  one: Size,
+  other: Size,
+) {
+  spec costs = comparison.costs(loss)
+  spec scores = comparison.scores(loss)
+  spec most = comparison.priorities.cost * full_marks
+
+  require one < comparison.sheets.size and other < comparison.sheets.size
+
+  claim if scores[one] is some(own) and costs[one] == lowest(costs) { own.cost == most }
+  claim if costs[one] is some(low) and costs[other] is some(high) and high == 2 * low {
+    scores[one] is some(own)
+      and scores[other] is some(rival)
+      and 2 * (own.cost - rival.cost) == most
+  }
+
+  if costs[one] is some(low) and costs[other] is some(high) and high == 2 * low {
+    twice_the_cost_is_one_doubling(low, high)
+  }
 }
 
 // So the page can't meet its other promises by never naming a winner.
