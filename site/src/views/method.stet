@@ -23,7 +23,7 @@ pub view Method() {
         "The cheapest sheet to use gets 100 for cost, and each doubling of cost takes off 50. "
         "So twice as dear gets 50, four times gets 0, and eight times gets −50. "
         "A mark of 7 gets 70. The score is the average of the three, by your weights, "
-        "and is compared before it’s rounded."
+        "and is compared before it’s rounded. Its bar is empty at zero or below."
       </p>
     </div>
   </div>

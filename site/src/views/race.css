@@ -1,5 +1,6 @@
 .race {
   --row-height: 2.7rem;
+  --score-width: max(3rem, var(--score-length) * 0.7rem);
   position: relative;
   height: calc(var(--rows) * var(--row-height));
   margin: auto 0 0;
@@ -11,7 +12,7 @@ li {
   position: absolute;
   inset: 0 0 auto;
   display: grid;
-  grid-template: "place title cost score" auto "place bar bar score" 0.55rem / 1.9rem minmax(0, 1fr) auto 3rem;
+  grid-template: "place title cost score" auto "place bar bar score" 0.55rem / 1.9rem minmax(0, 1fr) auto var(--score-width);
   gap: 0.05rem 0.6rem;
   align-items: center;
   margin: 0;

@@ -12,7 +12,18 @@ pub view Race() {
   live order = state.standings.map(standing => standing.thread)
     + @sheets.filter(sheet => sheet.figures() is none).map(sheet => sheet.thread)
 
-  <ul class="race" aria-label="Standings" style.--rows={@sheets.size}>
+  // Every row leaves the same room for its score, so that the bars share one scale.
+  live score_length = state.standings
+      .map(it => display.score(it.score.total(), state.comparison.priorities).char_count())
+      .max()
+    else 0
+
+  <ul
+    class="race"
+    aria-label="Standings"
+    style.--rows={@sheets.size}
+    style.--score-length={@score_length}
+  >
     for sheet in @sheets {
       row = @order.find(sheet.thread) else continue
       <li class="thread-{sheet.thread.name}" style.--row={row}>

@@ -73,3 +73,18 @@ test "each doubling of cost takes off 50 with no floor, and the bars and the cha
   expect tab.texts(css(".gridline")) == ["−200", "−100", "0", "100"]
   expect style_of(tab, ".knot.thread-plum").contains("top: 66.6")
 }
+
+test "a score below −1,000 fits its column on a phone, and every bar has the same room" {
+  tab = open_tab("/")
+  tab.resize(390, 800)
+  entries = [
+    ("Weight given to feel", "0"), ("Weight given to ease of ironing", "0"),
+    ("Price, Harbor Percale", "999.99"), ("Washes survived, Harbor Percale", "1"),
+    ("Price, Heritage Twill", "0.01"), ("Weight, Heritage Twill", "0.001"),
+  ]
+  for (field, text) in entries { tab.type(field, text) }
+  score = css(".race .thread-madder .score")
+  expect tab.texts(score) == ["−1007.8"] and not tab.overflows_horizontally(score)
+  expect tab.bounding_box(css(".race .thread-madder .bar")).width
+    == tab.bounding_box(css(".race .thread-indigo .bar")).width
+}
