@@ -92,3 +92,37 @@ test "five long-lived sheets that tie at every rate, which is the most work the 
   expect tab.texts(css(".race .cost")) == List.filled(5, Text("$102.999 a use"))
   expect tab.texts(css(".outlook")).count(it => it.ends_with("at every loss rate.")) == 5
 }
+
+test "two sheets with one name are told apart wherever the page names them" {
+  (indigo, madder) = ("Heritage Twill (indigo)", "Heritage Twill (madder)")
+  tab = open_tab("/")
+  tab.type("Name of the madder sheet", "Heritage Twill")
+  if each(false, true) { tab.reload() }
+  expect tab.texts(css(".winner h2, .outlook"))
+    == [indigo, "It would give up first place to {madder} if losses rose to 1.7% a trip."]
+  expect tab.texts(css(".race .title")) == [indigo, madder, "Everyday Muslin", "Regent Sateen"]
+  expect tab.texts(css(".ribbon li")) == [indigo, madder, "Everyday Muslin"]
+  expect tab.texts(css(".legend li")) == [indigo, madder, "Everyday Muslin"]
+  expect tab.texts(css(".ledger .sheet")) == ["Everyday Muslin", madder, indigo]
+  expect tab.attribute(css(".swatch.thread-madder"), "aria-label") == madder
+  expect tab.value("Price, {madder}") == "9.20"
+  expect tab.value("Name of the madder sheet") == "Heritage Twill"
+  expect tab.stored(:local, "book") is some(saved) and not saved.contains("(")
+
+  tab.type("Name of the indigo sheet", "Old Twill")
+  expect tab.texts(css(".ledger .sheet")) == ["Everyday Muslin", "Heritage Twill", "Old Twill"]
+  expect not tab.screen().contains("(madder)")
+}
+
+test "an incomplete namesake counts too, and the brackets go when it's removed" {
+  tab = open_tab("/")
+  tab.type("Name of the ochre sheet", "Everyday Muslin")
+  namesakes = css(".race .thread-moss .title, .race .thread-ochre .title")
+  expect tab.texts(namesakes) == ["Everyday Muslin (moss)", "Everyday Muslin (ochre)"]
+  expect tab.has_text(css(".premium"), "than Everyday Muslin (moss), the cheapest.")
+  tab.click("Remove Everyday Muslin (ochre)")
+  expect tab.is_visible("Everyday Muslin (ochre) was removed.")
+  expect tab.texts(namesakes) == ["Everyday Muslin"]
+  tab.click("Undo")
+  expect tab.texts(namesakes) == ["Everyday Muslin (moss)", "Everyday Muslin (ochre)"]
+}

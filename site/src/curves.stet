@@ -10,6 +10,7 @@ import ./standings {
 // The standings at each loss rate in turn, starting from zero.
 pub type Sweep { comparison: Comparison, standings: List<List<Standing>> }
   claim 1 <= @standings.size <= total_loss + 1
+  claim every loss in 0..@standings.size { standings_at(@comparison, loss) returns _ }
   claim every loss, standings in @standings { standings == standings_at(@comparison, loss) }
 
 pub fn Sweep.new(comparison: Comparison, last: Loss) -> Sweep {

@@ -35,7 +35,3 @@ pub fn Sheet.figures(self) -> Figures? {
   cloth = Cloth { price: try @price, weight: try @weight, washes: try @washes }
   Figures { cloth, feel: try @feel, ironing: try @ironing }
 }
-
-pub fn Sheet.title(self) -> Text {
-  if @name.is_blank() { "Unnamed {@thread.name} sheet" } else { @name.trim() }
-}

@@ -2,6 +2,7 @@
 import ./cost { Cost, Loss }
 import ./ranking { Comparison, Score, is_unbeaten }
 import ./sheet { Figures, Sheet, Thread }
+import ./titles { titles_of }
 
 // `at` is the sheet's position in the comparison.
 pub data Standing {
@@ -19,7 +20,7 @@ spec fn Standing.is_true_of(self, comparison: Comparison, loss: Loss) -> Bool {
   comparison.sheets.get(@at) is some(sheet)
     and not sheet.has_gap()
     and @thread == sheet.thread
-    and @title == sheet.title()
+    and @title == titles_of(comparison.sheets)[@at]
     and sheet.figures() == @figures
     and @cost == @figures.cloth.cost_per_use(comparison.tariff, loss)
     and comparison.scores(loss)[@at] == @score
@@ -46,6 +47,7 @@ pub fn standings_at(comparison: Comparison, loss: Loss) -> List<Standing> {
   costs = comparison.costs(loss)
   scores = comparison.scores(loss)
   places = comparison.places(loss)
+  titles = titles_of(comparison.sheets)
   var found = List<Standing>()
   for at, sheet in comparison.sheets {
     invariant every standing in found { standing.at < at }
@@ -62,7 +64,7 @@ pub fn standings_at(comparison: Comparison, loss: Loss) -> List<Standing> {
     found.push(Standing {
       thread: sheet.thread,
       at,
-      title: sheet.title(),
+      title: titles[at],
       figures,
       cost,
       score,
@@ -102,7 +104,8 @@ pub spec fn winning_positions(comparison: Comparison, loss: Loss) -> [Int] {
 }
 
 pub spec fn winning_titles(comparison: Comparison, loss: Loss) -> [Text] {
-  winning_positions(comparison, loss).map(at => comparison.sheets[at].title())
+  titles = titles_of(comparison.sheets)
+  winning_positions(comparison, loss).map(at => titles[at])
 }
 
 pub proof fn the_leaders_win(comparison: Comparison, loss: Loss) {
@@ -138,6 +141,7 @@ pub proof fn the_leaders_win(comparison: Comparison, loss: Loss) {
 // Returns the sheets to buy. With nothing weighted, every sheet ties, and none has won anything.
 // It takes the standings so that a move of the slider doesn't rank the sheets twice.
 pub fn winners_among(standings: [Standing], comparison: Comparison, loss: Loss) -> List<Standing> {
+  proved require standings_at(comparison, loss) returns _
   proved require standings == standings_at(comparison, loss)
   claim result.map(winner => Int(winner.at)) == winning_positions(comparison, loss)
   claim every winner in result { winner.is_true_of(comparison, loss) }
@@ -149,6 +153,8 @@ pub fn winners_among(standings: [Standing], comparison: Comparison, loss: Loss) 
 }
 
 pub fn winners_at(comparison: Comparison, loss: Loss) -> List<Standing> {
+  // Proofs that name the winners need to know that the titles fit in memory.
+  claim titles_of(comparison.sheets) returns _
   claim never panics
 
   winners_among(standings_at(comparison, loss), comparison, loss)

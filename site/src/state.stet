@@ -8,6 +8,7 @@ import ./ranking { Priorities }
 import ./samples
 import ./sheet { Sheet, Thread }
 import ./standings { standings_at, winners_among }
+import ./titles { titles_of }
 import ./units { Units }
 
 // The slider stops at 10% a trip, by which point a sheet makes ten trips at most.
@@ -28,6 +29,7 @@ pub live book = @saved_book.value
 pub live is_unreadable = @saved_book.is_unreadable
 pub live loss = @saved_loss.value
 pub live comparison = @book.comparison
+pub live titles = titles_of(@comparison.sheets)
 pub live currency = @book.units.currency
 pub live forecast = Forecast(@comparison)
 pub live standings = standings_at(@comparison, @loss)

@@ -1,7 +1,6 @@
 // The standings, as bars that slide past each other.
 import ../bar { Bar }
 import ../display
-import ../sheet { Sheet }
 import ../standings { Standing }
 import ../state
 
@@ -24,13 +23,13 @@ pub view Race() {
     style.--rows={@sheets.size}
     style.--score-length={@score_length}
   >
-    for sheet in @sheets {
+    for at, sheet in @sheets {
       row = @order.find(sheet.thread) else continue
       <li class="thread-{sheet.thread.name}" style.--row={row}>
         if state.standings.get(row) is some(standing) {
           <Runner standing={standing}/>
         } else {
-          <Scratched sheet={sheet}/>
+          <Scratched title={state.titles[at]}/>
         }
       </li>
     }
@@ -62,9 +61,9 @@ view Runner(standing: Standing) {
   </span>
 }
 
-view Scratched(sheet: Sheet) {
+view Scratched(title: Str) {
   <span class="place muted">"–"</span>
-  <span class="title muted">{sheet.title()}</span>
+  <span class="title muted">{title}</span>
   <span class="cost">"incomplete"</span>
   <span class="bar unfilled"></span>
 }

@@ -16,28 +16,29 @@ pub view AddSheet() {
   }
 }
 
-action remove(thread: Thread) {
+// The notices use the title that the sheet had in the book, so that they say which one went.
+action remove(thread: Thread, title: Text) {
   overlap if running
 
   (sheet, at) = state.remove(thread) else return
-  wants_it_back = await toasts.show_with_button("{sheet.title()} was removed.", "Undo")
-  if wants_it_back and not state.insert(sheet, at: at) { await offer_again(sheet, at) }
+  wants_it_back = await toasts.show_with_button("{title} was removed.", "Undo")
+  if wants_it_back and not state.insert(sheet, at: at) { await offer_again(sheet, at, title) }
 }
 
 // The offer stays open while the owner makes room, or she would lose the sheet's figures.
-fn offer_again(sheet: Sheet, at: Size) {
-  notice = "The book is full. Remove a sheet to make room for {sheet.title()}."
+fn offer_again(sheet: Sheet, at: Size, title: Str) {
+  notice = "The book is full. Remove a sheet to make room for {title}."
   while await toasts.show_with_button(notice, "Put it back", kind: :warning, duration: 0s) {
     if state.insert(sheet, at: at) { return }
   }
 }
 
-pub view RemoveSheet(sheet: Sheet) {
+pub view RemoveSheet(thread: Thread, title: Str) {
   <button
     class="remove icon small"
-    aria-label="Remove {sheet.title()}"
+    aria-label="Remove {title}"
     data-tip="Remove"
-    on.click={remove(sheet.thread)}
+    on.click={remove(thread, title)}
   >
     <Icon name={icons.x}/>
   </button>

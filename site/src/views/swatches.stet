@@ -17,19 +17,19 @@ pub view Swatches() {
     <StartOver/>
   </header>
   <div class="swatches" tabindex="-1" key={state.edition}>
-    for sheet in state.comparison.sheets { <Swatch sheet={sheet}/> }
+    for at, sheet in state.comparison.sheets { <Swatch sheet={sheet} title={state.titles[at]}/> }
     <AddSheet/>
   </div>
 }
 
-view Swatch(sheet: Sheet) {
+view Swatch(sheet: Sheet, title: Str) {
   live standing = state.standings.first_where(it => it.thread == sheet.thread)
   live has_won = state.winners.any(it => it.thread == sheet.thread)
 
   <article
     class="swatch thread-{sheet.thread.name}"
     class.incomplete={@standing is none}
-    aria-label={sheet.title()}
+    aria-label={title}
   >
     <div class="mount"><Cutting thread={sheet.thread} weight={sheet.weight}/></div>
     <p class="ticket" class.won={@has_won}>
@@ -52,7 +52,7 @@ view Swatch(sheet: Sheet) {
     for figure in Figure.all {
       <NumberField
         label={figure.label}
-        full_label="{figure.label}, {sheet.title()}"
+        full_label="{figure.label}, {title}"
         scale={figure.scale}
         units={figure.get(sheet)}
         prefix={if figure is :price { state.currency.sign } else { "" }}
@@ -61,7 +61,7 @@ view Swatch(sheet: Sheet) {
       />
     }
     if @standing is some(standing) { <Outcome standing={standing}/> } else { <Gaps sheet={sheet}/> }
-    <RemoveSheet sheet={sheet}/>
+    <RemoveSheet thread={sheet.thread} title={title}/>
   </article>
 }
 
