@@ -25,7 +25,8 @@ li {
 }
 
 .place { grid-area: place; font-style: italic }
-.title { grid-area: title; overflow: hidden; text-overflow: ellipsis; white-space: nowrap }
+.title { grid-area: title; display: flex; overflow: hidden; white-space: pre }
+.shortened { overflow: hidden; text-overflow: ellipsis; white-space: nowrap }
 .cost { grid-area: cost; color: var(--muted-foreground); font-size: 0.9rem }
 .score { grid-area: score; color: var(--thread); font-size: 1.35rem; text-align: end }
 .bar { grid-area: bar; display: flex; height: 100%; background: var(--shade) }

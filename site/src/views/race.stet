@@ -1,6 +1,7 @@
 // The standings, as bars that slide past each other.
 import ../bar { Bar }
 import ../display
+import ../sheet { Thread }
 import ../standings { Standing }
 import ../state
 
@@ -29,7 +30,7 @@ pub view Race() {
         if state.standings.get(row) is some(standing) {
           <Runner standing={standing}/>
         } else {
-          <Scratched title={state.titles[at]}/>
+          <Scratched title={state.titles[at]} thread={sheet.thread}/>
         }
       </li>
     }
@@ -51,7 +52,7 @@ view Runner(standing: Standing) {
   <span class="place">
     if state.is_unweighted { "–" } else { {display.ordinal(standing.place)} }
   </span>
-  <span class="title">{standing.title}</span>
+  <span class="title"><Title title={standing.title} thread={standing.thread}/></span>
   <span class="cost">"{display.cost_of_a_use(standing.cost, state.currency)} a use"</span>
   <span class="score">{display.score(standing.score.total(), @priorities)}</span>
   <span class="bar">
@@ -61,9 +62,17 @@ view Runner(standing: Standing) {
   </span>
 }
 
-view Scratched(title: Str) {
+view Scratched(title: Str, thread: Thread) {
   <span class="place muted">"–"</span>
-  <span class="title muted">{title}</span>
+  <span class="title muted"><Title title={title} thread={thread}/></span>
   <span class="cost">"incomplete"</span>
   <span class="bar unfilled"></span>
+}
+
+// A title that doesn't fit loses the end of its name, and keeps the thread that tells it apart.
+view Title(title: Str, thread: Thread) {
+  name = title.strip_suffix(" ({thread.name})") else title
+
+  <span class="shortened">{name}</span>
+  {title[name.size..]}
 }
