@@ -22,8 +22,8 @@ test "every value fits on its axis" (cents: List<u32>, lowered_by: u32) {
 test "a tie has a reign of its own, and a sheet with a gap has none" {
   unpriced = Sheet { ..cheap, thread: :moss, price: none }
   expect reigns(Sweep(compare([unpriced, sturdy, Sheet { ..cheap, price: 200 }]), 30)) == [
-    Reign { from: 0, to: 0, threads: [:indigo, :madder], titles: "Sturdy and Cheap" },
-    Reign { from: 1, to: 30, threads: [:madder], titles: "Cheap" },
+    Reign { from: 0, to: 0, threads: [:indigo, :madder], titles: "Sturdy and Cheap (madder)" },
+    Reign { from: 1, to: 30, threads: [:madder], titles: "Cheap (madder)" },
   ]
 }
 
