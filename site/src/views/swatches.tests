@@ -98,3 +98,23 @@ test "with no complete sheet, there's no winner" {
   expect tab.texts(css(".winner h2")) == ["No winner yet"]
   expect tab.is_visible("A sheet needs all five of its figures before it can win.")
 }
+
+test "in a book of dollars, a price in euros is refused" {
+  tab = open_tab("/")
+  tab.type("Price, Heritage Twill", "€13.50")
+  expect tab.texts(css(".thread-indigo .ticket")) == ["Incomplete"]
+  expect tab.texts(css(".winner h2")) == ["Harbor Percale"]
+}
+
+test "a price may have a space after its sign" {
+  tab = open_tab("/")
+  tab.type("Price, Heritage Twill", "€13.50")
+  tab.type("Price, Heritage Twill", "$ 13.50")
+  expect tab.texts(css(".winner h2, .race .thread-indigo .score")) == ["Heritage Twill", "91.6"]
+}
+
+test "a weight can't have a currency's sign" {
+  tab = open_tab("/")
+  tab.type("Weight, Harbor Percale", "$1.55")
+  expect tab.texts(css(".thread-madder .ticket")) == ["Incomplete"]
+}
