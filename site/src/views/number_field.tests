@@ -1,5 +1,5 @@
 import random
-import test_tabs { css, open_tab }
+import test_tabs { BrowserTab, css, open_tab }
 import ../cost { Cloth, Tariff }
 import ../display
 import ../samples
@@ -86,4 +86,72 @@ test "a refused rate falls back on the last one that was finished" with test_tab
     Edit { field, entry: :seven, ending: :stay },
     Edit { field, entry: :too_large, ending: :reload },
   ])
+}
+
+// Opens a book with only the twill complete, which makes each edit quicker.
+fn open_book_of(currency: Str) -> BrowserTab {
+  tab = open_tab("/")
+  for title in ["Harbor Percale", "Everyday Muslin"] { tab.click("Remove {title}") }
+  tab.type("Currency", currency)
+  tab
+}
+
+fn is_refused(tab: BrowserTab, field: Field) -> Bool {
+  tab.attribute(field.label, "aria-invalid") == "true"
+}
+
+test "a sign is only taken if it's the book's own, on a price or a rate" with test_tabs {
+  set_time_limit(120s)
+
+  currency = each("$", "£", "€")
+  tab = open_book_of(currency)
+  var in_use = Field.all.map(field => some(field.sample))
+  for field in Field.all {
+    for sign in ["$", "£", "€", "¥", "$ ", "£ ", "€ ", ""] {
+      is_taken = sign == "" or (sign.trim() == currency and (field.is_rate or field is :price))
+      number = if in_use[Int(field)] == 3 * field.one { 7 } else { 3 }
+      tab.type(field.label, "{sign}{number}")
+      tab.press("enter")
+      if is_taken {
+        in_use[Int(field)] = number * field.one
+      } else if not field.is_rate {
+        in_use[Int(field)] = none
+      }
+
+      expect (field, sign, is_refused(tab, field)) == (field, sign, not is_taken)
+      expect tab.texts(css(".race .thread-indigo .cost"))
+        == [cost_shown(in_use).replace("$", currency)]
+    }
+  }
+}
+
+test "a new currency changes no figure, and each field shows its own or is refused" with test_tabs {
+  set_time_limit(120s)
+
+  field = each(Field.price, Field.washing)
+  tab = open_book_of("$")
+  for sign in ["", "$", "$ ", "£", "€ ", "?"] {
+    for leaves_the_field in [false, true] {
+      tab.type(field.label, "7")
+      tab.press("tab")
+      tab.type(field.label, "{sign}3")
+      if leaves_the_field { tab.press("tab") }
+
+      was_taken = sign.trim() is "" | "$"
+      number: Int? = if was_taken { 3 } else if field.is_rate { 7 } else { none }
+      in_use =
+        Field.all.map(it => if it == field { number.map(n => n * it.one) } else { some(it.sample) })
+      for currency in ["€", "£", "$"] {
+        tab.type("Currency", currency)
+        expect tab.texts(css(".race .thread-indigo .cost"))
+          == [cost_shown(in_use).replace("$", currency)]
+        if is_refused(tab, field) {
+          expect not was_taken
+        } else {
+          expect tab.value(field.label).replace(currency, "").trim().to_float()
+            == number.map(n => F64(n))
+        }
+      }
+    }
+  }
 }
