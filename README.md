@@ -87,7 +87,7 @@ One rule is checked as the page runs. A saved book is tested against the limits,
 - **Equal scores share a place,** since a tie-break could let in something that's weighted at zero. A sheet only gives up first place when it's beaten. With everything weighted at zero, there's no winner.
 - **The slider stops at 10%,** but the winner's sentence looks as far as 100%, and at lower rates too.
 - **The ledger rounds to cents.** Washing and drying shows as 0.00 if it's under half a cent for 1,000 uses, which takes a weight of 0.002 or less. It's still in the cost that's scored.
-- **Units are labels.** Choosing euros or kilograms converts nothing.
+- **Units are labels.** Choosing euros or kilograms converts nothing, and changes no figure. So text that was refused for its sign has to be typed again once the book is in that currency, and until then its field is blank, or shows the rate in use.
 - **Only the book as it stands and the loss rate are saved.** A mistyped figure is blank after a reload, and a removed sheet can only be put back while its notice shows.
 - **Limits.** A price goes up to 999.99, a weight or a rate to 20, and washes to 999. A mark is a whole number from 1 to 10.
 

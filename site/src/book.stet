@@ -109,7 +109,7 @@ pub fn Book.enter_figure(edit self, thread: Thread, figure: Figure, text: Str) {
   claim @has_settings_of(old self) and @comparison.sheets.size == old @comparison.sheets.size
   claim every at, before in old @comparison.sheets {
     if before.thread == thread {
-      figure.was_entered(text, before, @comparison.sheets[at])
+      figure.was_entered(text, @units.currency, before, @comparison.sheets[at])
     } else {
       @comparison.sheets[at] == before
     }
@@ -118,7 +118,7 @@ pub fn Book.enter_figure(edit self, thread: Thread, figure: Figure, text: Str) {
   claim never panics
 
   at = @find(thread) else return
-  figure.enter(edit @comparison.sheets[at], text)
+  figure.enter(edit @comparison.sheets[at], text, @units.currency)
 }
 
 pub fn Book.set_priorities(edit self, priorities: Priorities) {

@@ -6,13 +6,21 @@ import ./sheet { Sheet, top_mark }
 import ./units { Currency }
 
 // What a field takes: from 1 to `most` small units, typed with up to `places` decimal places.
-pub data Scale { places: Size, most: Int }
+// Money may begin with the sign of the book's currency.
+pub data Scale { places: Size, most: Int, is_money: Bool = false }
 
 // A comma is read as a decimal point. No figure reaches a thousand, so none needs it for grouping.
-pub fn Scale.read(self, text: Str) -> Int? {
+pub fn Scale.read(self, text: Str, currency: Currency) -> Int? {
   claim if result is some(units) { 1 <= units <= @most }
 
-  typed = without_currency_sign(unicode.trim(text)).replace(",", ".")
+  trimmed = unicode.trim(text)
+  number = if @is_money and trimmed.strip_prefix(currency.sign) is some(rest) {
+    unicode.trim(rest)
+  } else {
+    trimmed
+  }
+
+  typed = number.replace(",", ".")
   (whole, after_point) = typed.cut('.')
   fraction = after_point else ""
   if fraction.size > @places { return none }
@@ -20,12 +28,12 @@ pub fn Scale.read(self, text: Str) -> Int? {
   if 1 <= units <= @most { Int(units) } else { none }
 }
 
-fn without_currency_sign(text: Str) -> Str {
-  for currency in Currency.all {
-    if text.strip_prefix(currency.sign) is some(rest) { return rest }
+fn has_foreign_sign(text: Str, currency: Currency) -> Bool {
+  for char in text.chars {
+    if unicode.category(char) is :currency_symbol and "{char}" != currency.sign { return true }
   }
 
-  text
+  false
 }
 
 // A third decimal place is only written if it's needed.
@@ -34,16 +42,21 @@ pub fn Scale.write(self, units: Int) -> Text {
   display.decimal(units, @places)
 }
 
-pub fn Scale.advice(self) -> Text {
+// Says what to enter in place of text that was refused.
+pub fn Scale.advice(self, text: Str, currency: Currency) -> Text {
+  if @is_money and has_foreign_sign(text, currency) {
+    return "Your figures aren’t converted, so enter this one in {currency.name}."
+  }
+
   range = "from {@write(1)} to {@write(@most)}"
   if @places == 0 { return "Enter a whole number {range}." }
   "Enter a number {range}, with up to {@places} decimals."
 }
 
-pub const rate_scale = Scale { places: 3, most: max_rate }
+pub const rate_scale = Scale { places: 3, most: max_rate, is_money: true }
 
 pub table Figure | label: Str        | scale: Scale {
-  price          | "Price"           | Scale { places: 2, most: max_price }
+  price          | "Price"           | Scale { places: 2, most: max_price, is_money: true }
   weight         | "Weight"          | Scale { places: 3, most: max_weight }
   washes         | "Washes survived" | Scale { places: 0, most: max_washes }
   feel           | "Feel"            | Scale { places: 0, most: top_mark }
@@ -61,8 +74,14 @@ pub fn Figure.get(self, sheet: Sheet) -> Int? {
 }
 
 // Whether `after` has what `text` reads as for this figure, and is otherwise the same as `before`.
-pub spec fn Figure.was_entered(self, text: Str, before: Sheet, after: Sheet) -> Bool {
-  units = @scale.read(text)
+pub spec fn Figure.was_entered(
+  self,
+  text: Str,
+  currency: Currency,
+  before: Sheet,
+  after: Sheet,
+) -> Bool {
+  units = @scale.read(text, currency)
   after.thread == before.thread
     and after.name == before.name
     and after.price == (if self is :price { units } else { before.price })
@@ -74,11 +93,11 @@ pub spec fn Figure.was_entered(self, text: Str, before: Sheet, after: Sheet) -> 
 
 // Text that can't be read leaves the figure missing, so that a sheet never wins on a number that
 // its field no longer shows.
-pub fn Figure.enter(self, edit sheet: Sheet, text: Str) {
-  claim @was_entered(text, old sheet, sheet)
-  claim @get(sheet) == @scale.read(text)
+pub fn Figure.enter(self, edit sheet: Sheet, text: Str, currency: Currency) {
+  claim @was_entered(text, currency, old sheet, sheet)
+  claim @get(sheet) == @scale.read(text, currency)
 
-  units = @scale.read(text)
+  units = @scale.read(text, currency)
   match self {
     :price => sheet.price = units
     :weight => sheet.weight = units

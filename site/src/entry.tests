@@ -1,25 +1,51 @@
 test "a price is read however it's usually written" {
-  expect Figure.price.scale.read(each("12.5", "12.50", " $12.50 ", "12,50", "€12,50", "012.5"))
-    == 1250
-  expect Figure.price.scale.read("12.") == 1200
-  expect Figure.price.scale.read(".05") == 5
+  expect Figure.price.scale.read(
+    each("12.5", "12.50", " $12.50 ", "12,50", "$12,50", "$ 12.50", "$\u{a0}12.50", "012.5"),
+    :dollars,
+  ) == 1250
+  expect Figure.price.scale.read("€12,50", :euros) == 1250
+  expect Figure.price.scale.read("12.", :dollars) == 1200
+  expect Figure.price.scale.read(".05", :dollars) == 5
 }
 
 test "what isn't a price is refused, and never guessed at" {
-  expect Figure.price.scale.read(each("", ".", "0", "-4", "1e2", "1.2.3", "1 2", "twelve", "1.é"))
-    is none
-  expect Figure.price.scale.read(each("1000", "1,000", "12.505", "99999999999999999999999")) is none
+  expect Figure.price.scale.read(
+    each("", ".", "0", "-4", "1e2", "1.2.3", "1 2", "twelve", "1.é"),
+    :dollars,
+  ) is none
+  expect Figure.price.scale.read(
+    each("1000", "1,000", "12.505", "99999999999999999999999"),
+    :dollars,
+  ) is none
+}
+
+test "only another currency's sign on money gets the advice that figures aren't converted" {
+  money = each(Figure.price.scale, rate_scale)
+  foreign = each("$5", " € 5", "5 €", "¥5", "£$5")
+  expect money.read(foreign, :pounds) is none
+  expect money.advice(foreign, :pounds)
+    == "Your figures aren’t converted, so enter this one in pounds."
+
+  for text in ["5£", "££5", "£", "£-5", "five"] {
+    expect money.read(text, :pounds) is none
+      and money.advice(text, :pounds).starts_with("Enter a number")
+  }
+
+  expect Figure.weight.scale.advice(foreign, :pounds).starts_with("Enter a number")
 }
 
 test "washes and marks are whole numbers" {
-  expect Figure.washes.scale.read(each("1,000", "7.5")) is none
-  expect Figure.feel.scale.read("10") == 10 and Figure.feel.scale.read("11") is none
+  expect Figure.washes.scale.read(each("1,000", "7.5"), :dollars) is none
+  expect Figure.feel.scale.read("10", :dollars) == 10
+    and Figure.feel.scale.read("11", :dollars) is none
 }
 
 test "a figure that's written and typed back is unchanged" (sheet: Sheet) {
   var retyped = Sheet { thread: sheet.thread, name: sheet.name }
   for figure in Figure.all {
-    if figure.get(sheet) is some(units) { figure.enter(edit retyped, figure.scale.write(units)) }
+    if figure.get(sheet) is some(units) {
+      figure.enter(edit retyped, figure.scale.write(units), :dollars)
+    }
   }
 
   expect retyped == sheet
@@ -27,8 +53,8 @@ test "a figure that's written and typed back is unchanged" (sheet: Sheet) {
 
 test "every value of every field reads back as it's written, and the next one up is refused" {
   for scale in Figure.all.map(figure => figure.scale) + [rate_scale] {
-    for units in 1..=scale.most { expect scale.read(scale.write(units)) == units }
-    expect scale.read(scale.write(scale.most + 1).replace(",", "")) is none
+    for units in 1..=scale.most { expect scale.read(scale.write(units), :dollars) == units }
+    expect scale.read(scale.write(scale.most + 1).replace(",", ""), :dollars) is none
   }
 }
 
@@ -37,7 +63,8 @@ fn modeled_read(scale: Scale, text: Str) -> Int? {
   var value = 0, decimals = 0, is_past_point = false
   for at, byte in text.trim().bytes {
     match byte {
-      '$' if at == 0 => continue
+      '$' if at == 0 and scale == Figure.price.scale => continue
+      ' ' if text.trim()[..at].trim() == "$" => continue
       '.' | ',' if not is_past_point => is_past_point = true
       else => {
         value = 10 * value + try byte.to_digit(10)
@@ -57,6 +84,7 @@ test "every text of up to five likely keys is read as a plain model reads it" {
   for _ in 0..5 {
     texts =
       texts.flat_map(text => ["0", "1", "9", ".", ",", "$", "-", " "].map(key => "{text}{key}"))
-    expect texts.first_where(text => scale.read(text) != modeled_read(scale, text)) is none
+    expect texts.first_where(text => scale.read(text, :dollars) != modeled_read(scale, text))
+      is none
   }
 }

@@ -96,7 +96,7 @@ view RateField(label: Str, rate: Rate, on.set: Rate) {
   fn enter(text: Str) {
     fallback = @before_edit else rate
     @before_edit = fallback
-    on.set(rate_scale.read(text) else fallback)
+    on.set(rate_scale.read(text, state.currency) else fallback)
   }
 
   <NumberField
@@ -104,7 +104,7 @@ view RateField(label: Str, rate: Rate, on.set: Rate) {
     full_label={label}
     scale={rate_scale}
     units={rate}
-    prefix={state.currency.sign}
+    currency={state.currency}
     suffix="per {state.book.units.weight.name}"
     is_required={true}
     on.type={enter(value)}

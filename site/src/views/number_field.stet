@@ -1,4 +1,8 @@
 import ../entry { Scale }
+import ../units { Currency }
+
+// Text as it was typed, and what it was read as then.
+data Draft { text: Text, units: Int? }
 
 // A ruled line with a label and a number. `on.type` has the text at each key, and `on.finish` comes
 // once the person has pressed Enter or left the field.
@@ -7,22 +11,31 @@ pub view NumberField(
   full_label: Str,
   scale: Scale,
   units: Int?,
-  prefix: Str = "",
+  currency: Currency,
   suffix: Str = "",
   is_required: Bool = false,
   on.type: Text,
   on.finish,
 ) {
   // What's typed stays as it is, so that "1." isn't rewritten to "1.00" under the cursor.
-  var draft: Text? = none
+  var draft: Draft? = none
 
-  live text = @draft else units.map(it => scale.write(it)) else ""
-  live is_invalid = (is_required or not @text.is_blank()) and scale.read(@text) is none
+  // A change of currency can make a draft read differently, though the figure stays as it was. The
+  // field then goes back to showing the figure.
+  live text = if @draft is some(draft) and scale.read(draft.text, currency) == draft.units {
+    draft.text
+  } else {
+    units.map(it => scale.write(it)) else ""
+  }
+
+  live is_invalid = (is_required or not @text.is_blank()) and scale.read(@text, currency) is none
 
   <div class="field">
     <label class.blank={@text.is_blank()}>
       <span class="label">{label}</span>
-      <span class="unit">{prefix}</span>
+      <span class="unit">
+        if scale.is_money { {currency.sign} }
+      </span>
       <input
         aria-label={full_label}
         aria-invalid={@is_invalid}
@@ -31,7 +44,7 @@ pub view NumberField(
         placeholder="?"
         value={@text}
         on.input={
-          @draft = copy value
+          @draft = Draft { text: value, units: scale.read(value, currency) }
           on.type(value)
         }
         on.change={on.finish()}
@@ -41,7 +54,7 @@ pub view NumberField(
     </label>
     if @is_invalid {
       <p role="alert">
-        {scale.advice()}
+        {scale.advice(@text, currency)}
         if is_required and units is some(kept) { " Until then, it stays at {scale.write(kept)}." }
       </p>
     }

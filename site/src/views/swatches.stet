@@ -55,7 +55,7 @@ view Swatch(sheet: Sheet, title: Str) {
         full_label="{figure.label}, {title}"
         scale={figure.scale}
         units={figure.get(sheet)}
-        prefix={if figure is :price { state.currency.sign } else { "" }}
+        currency={state.currency}
         suffix={suffix(figure, state.book.units.weight)}
         on.type={state.enter_figure(sheet.thread, figure, value)}
       />

@@ -102,6 +102,8 @@ test "with no complete sheet, there's no winner" {
 test "in a book of dollars, a price in euros is refused" {
   tab = open_tab("/")
   tab.type("Price, Heritage Twill", "€13.50")
+  expect tab.texts(css(".field p"))
+    == ["Your figures aren’t converted, so enter this one in dollars."]
   expect tab.texts(css(".thread-indigo .ticket")) == ["Incomplete"]
   expect tab.texts(css(".winner h2")) == ["Harbor Percale"]
 }

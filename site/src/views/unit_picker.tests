@@ -10,3 +10,22 @@ test "other units change every label, and no figure" with test_tabs {
   expect tab.texts(labeled) == before.map(text => text.replace("$", "€").replace("lb", "kg"))
   expect tab.texts(labeled).has("€0.349 a use") and tab.texts(labeled).has("per kg")
 }
+
+test "a price that was typed with the old sign is kept, and the new sign is taken" with test_tabs {
+  price = "Price, Heritage Twill"
+  tab = open_tab("/")
+  tab.type("Washing costs you", "£0.50")
+  expect tab.texts(css(".field p")) == [
+    "Your figures aren’t converted, so enter this one in dollars. Until then, it stays at 0.09.",
+  ]
+  tab.type(price, "$13.50")
+  tab.type("Currency", "€")
+  twill = css(".thread-indigo .field p, .thread-indigo .outcome strong")
+  expect tab.value(price) == "13.50" and tab.texts(twill) == ["€0.349 a use"]
+  tab.type(price, "€13.50")
+  expect tab.value(price) == "€13.50" and tab.texts(twill) == ["€0.349 a use"]
+
+  // The refused rate never counted, so it mustn't come to look as if it did.
+  tab.type("Currency", "£")
+  expect tab.value("Washing costs you") == "0.09" and tab.count(css(".field p")) == 0
+}
