@@ -126,3 +126,16 @@ test "an incomplete namesake counts too, and the brackets go when it's removed" 
   tab.click("Undo")
   expect tab.texts(namesakes) == ["Everyday Muslin (moss)", "Everyday Muslin (ochre)"]
 }
+
+test "a book that an earlier release saved opens with its figures unchanged" {
+  saved = `{"comparison":{"sheets":[`
+    + `{"thread":"indigo","name":"Twill","price":1125,"weight":1750,"washes":300,"feel":9,"ironing":8}`
+    + `],"tariff":{"washing":90,"drying":60},"priorities":{"cost":5,"feel":3,"ironing":2}},`
+    + `"units":{"currency":"euros","weight":"lb"}}`
+  tab = open_tab("/")
+  tab.store(:local, "book", saved)
+  tab.reload()
+  labels = ["Price", "Weight", "Washes survived", "Feel", "Ease of ironing"]
+  expect labels.map(label => tab.value("{label}, Twill")) == ["11.25", "1.75", "300", "9", "8"]
+  expect tab.texts(css(".race .cost")) == ["€0.335 a use"]
+}
