@@ -41,7 +41,9 @@ These are proved for every figure that the page accepts, in the same whole-numbe
 
 | Ranking | Where |
 |-|-|
-| Each part of a score follows the formula above. | ranking.stet |
+| Each part of a score follows the formula above, with a whole-number logarithm. The cheapest sheet gets exactly 100 for cost, and twice any sheet's cost gets exactly 50 less than it. | ranking.stet, promises.stet |
+| Whether one complete sheet is ahead of, level with or behind another never depends on any third sheet, at any loss rate. | promises.stet |
+| When cost has a weight, of two sheets with the same marks the cheaper to use is ahead, even by a millionth, and however dear both are. | promises.stet |
 | A sheet's place is one more than the number of sheets that score higher. So it's ahead of another exactly when it outscores it. | ranking.stet, promises.stet |
 | Changing the value of something that's weighted at zero changes no score and no place. With cost at zero, that covers prices, weights, washes, rates and losses. It doesn't cover erasing a figure, which makes its sheet incomplete. | promises.stet |
 | A sheet with a missing figure has no score and no place. Wherever it is in the list, the others have the scores and places that they'd have without it. | ranking.stet, promises.stet |
@@ -56,21 +58,28 @@ These are proved for every figure that the page accepts, in the same whole-numbe
 | The sheets that it says take over are the winners at that rate. There's at least one, and each scores higher there than the sheet that gives way. | verdict.stet, promises.stet |
 | The stretches of the chart's "Wins" band cover each rate once, and each has exactly the sheets that win at every rate in it. The band is only empty if there's no winner. | curves.stet |
 
+| Titles and bars | Where |
+|-|-|
+| No two sheets of a book have the same title. A thread is added exactly where a title would otherwise match another sheet's, with or without that one's thread. | titles.stet |
+| A bar's parts add up to its score, or to nothing if that's below zero. So a lower score never has a longer bar. | bar.stet |
+
 | Changing the book | Where |
 |-|-|
-| Entering a figure sets that figure of that sheet to what the text is read as, and changes nothing else. | entry.stet, book.stet |
+| Entering a figure sets that figure of that sheet to what the text is read as in the book's currency, and changes nothing else. | entry.stet, book.stet |
 | Renaming, adding or removing a sheet does just that, and so does setting the weights, rates or units. Adding is only refused when the book is full, and no two sheets share a thread. | book.stet |
 | **Start afresh** and **Restore the samples** only act after a yes. Stet's claims about a page's handlers are experimental. | app.stet |
 
-No figures can cause a panic, such as an overflow, in working out the standings, the winners, the sentence's rates, the band or a line's costs in the ledger.
+No figures can cause a panic, such as an overflow, in working out the standings, the winners, the sentence's rates, the band, the titles, a bar or a line's costs in the ledger.
 
 The proofs stop at the values that the views are given. These are only tested:
 
 - **All that's drawn, and how the controls are wired.** That includes putting a score on the scale of 100, which sheet and figure a field sends its text to, and which sheet and rates a view asks about. Page tests read back the winner, the standings, the swatches, the chart and the ledger, and compare them with answers that were worked out separately.
-- **Reading what's typed.** It's only proved that the number is within its limits. Tests read back every value of every field, and compare short texts with a plain model.
-- **The wording.** The claims take on trust how a sheet gets its title and how titles are joined, and say nothing of why a lead is safe or what the winner costs over the cheapest.
+- **Reading what's typed.** It's only proved that the number is within its limits. Tests read back every value of every field, and compare short texts with a plain model. They also type each sign into each kind of field, in each currency.
+- **That a field shows the figure that counts,** or says that its text is refused, including after a change of currency.
+- **The wording.** The claims take on trust what a title is before its thread is added, and how titles are joined, and say nothing of why a lead is safe or what the winner costs over the cheapest.
 - **The chart's lines and axis.**
 - **That the rounded count of trips stays close to the exact series,** which is compared with a floating-point model.
+- **That the logarithm is close between doublings.** Tests find it within 0.0002 of a point of the floating-point one, where 0.005 is allowed.
 - **Saving,** and keeping two tabs the same.
 
 One rule is checked as the page runs. A saved book is tested against the limits, and for a repeated thread, each time that it's loaded. If it fails, the page says so and shows the samples.
@@ -78,7 +87,7 @@ One rule is checked as the page runs. A saved book is tested against the limits,
 ## Where the brief is silent
 
 - **A name isn't a figure,** so a sheet can win without one.
-- **Sheets whose titles would be exactly the same** are each followed by their thread, as in "Heritage Twill (madder)", whether they're complete or not. The names stay as they were typed.
+- **Sheets whose titles would be exactly the same** are each followed by their thread, as in "Heritage Twill (madder)", whether they're complete or not. A sheet that was named "Heritage Twill (madder)" then gets its thread too. Capitals and inner spaces count as differences. The names stay as they were typed, and the notice of a removal uses the title that the sheet had.
 - **A missing figure keeps a sheet out,** even when it's weighted at zero.
 - **Text that isn't a valid figure counts as missing.** Every number counts and is saved as it's typed. A washing or drying rate can't be blank or zero, so there the rate from before the edit stands, and the page says so.
 - **A price or a rate may begin with the book's own sign,** with or without a space after it. Any other sign is refused, and so is a sign on any other figure.
@@ -93,7 +102,7 @@ One rule is checked as the page runs. A saved book is tested against the limits,
 
 ## The code
 
-The rules have no vars or views, and build on each other in this order: cost, sheet, ranking, standings, handover and verdict. book.stet is what's saved, state.stet holds it, and site/src/views draws it.
+The rules have no vars or views, and build on each other in this order: cost, doublings, sheet, titles, ranking, standings, handover and verdict. book.stet is what's saved, state.stet holds it, and site/src/views draws it.
 
 The page uses Stet's look, data table, tabs, dialog, toasts, tooltips and icons. It leaves three parts that might have fitted:
 
