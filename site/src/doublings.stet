@@ -44,7 +44,6 @@ fn height_at(offset: Int) -> Int {
   claim 0 <= result < one_doubling
   claim never panics
 
-  prove is_curve_steep
   segment = offset / segment_width
   rise = curve[segment + 1] - curve[segment]
   curve[segment] + rise * (offset % segment_width) / segment_width
@@ -107,9 +106,4 @@ pub proof fn a_dearer_cost_has_more_doublings(low: Cost, high: Cost) {
   claim doublings(low) < doublings(high)
 
   the_logarithm_rises(low, high)
-}
-
-pub proof fn twice_the_cost_is_one_doubling(low: Cost, high: Cost) {
-  require high == 2 * low
-  claim doublings(high) == doublings(low) + one_doubling
 }

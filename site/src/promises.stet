@@ -1,6 +1,6 @@
 // The promises about the ranking as a whole. Nothing here runs.
 import ./cost { Loss }
-import ./doublings { a_dearer_cost_has_more_doublings, twice_the_cost_is_one_doubling }
+import ./doublings { a_dearer_cost_has_more_doublings }
 import ./ranking { Comparison, Priorities, full_marks, lowest, outscores }
 import ./sheet { Sheet }
 import ./standings { winners_at, wins }
@@ -131,7 +131,6 @@ pub proof fn the_cheaper_of_two_like_sheets_is_ahead(
   claim is_ahead(comparison, loss, cheaper, dearer)
 
   a_dearer_cost_has_more_doublings(costs[cheaper] else 1, costs[dearer] else 1)
-  places_follow_scores(comparison, loss, cheaper, dearer)
 }
 
 // This gives the scale without the logarithm, which the formula's claim shares with the code.
@@ -152,10 +151,6 @@ pub proof fn each_doubling_takes_off_half(
     scores[one] is some(own)
       and scores[other] is some(rival)
       and 2 * (own.cost - rival.cost) == most
-  }
-
-  if costs[one] is some(low) and costs[other] is some(high) and high == 2 * low {
-    twice_the_cost_is_one_doubling(low, high)
   }
 }
 

@@ -135,6 +135,10 @@ pub proof fn the_leaders_win(comparison: Comparison, loss: Loss) {
     every earlier in 0..later { first[earlier].at < first[later].at }
   }
 
+  prove every later in 0..winning.size {
+    every earlier in 0..later { winning[earlier] < winning[later] }
+  }
+
   same_members_sorted(positions, winning, (a, b) => a < b)
 }
 

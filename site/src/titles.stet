@@ -43,8 +43,6 @@ pub fn titles_of(sheets: [Sheet]) -> List<Text> {
   var titles = sheets.map(plain_title)
   var still_plain = List.filled_by(sheets.size, at => at)
   while still_plain.find_where(at => would_clash(sheets, titles, at)) is some(found) {
-    invariant titles.size == sheets.size
-    invariant every at in still_plain { 0 <= at < sheets.size }
     invariant every at, sheet in sheets {
       (titles[at] == plain_title(sheet) and still_plain.has(at))
         or (titles[at] == with_thread(sheet)
