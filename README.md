@@ -2,10 +2,12 @@
 
 Is the sturdier sheet worth its price if hotels keep losing it? This page compares up to five bed sheets for a linen rental laundry, allowing for the ones that go missing before they wear out.
 
-1. Under **The candidates**, write over the invented samples, or press **Start afresh**. Each sheet needs a price, a weight, the washes it survives, and your marks out of 10 for feel and ease of ironing.
+1. Under **The candidates**, write over the invented samples, or press **Start afresh**. Each sheet needs a price, a weight, the washes it survives, and your marks out of 10 for feel and ease of ironing. Its price may be each or a dozen, and it may come in cases.
 2. Under **Where the money goes**, enter what washing and drying cost you by weight.
 3. Under **What matters to you**, weight your marks against cost per use.
 4. Drag the button along its stitches to set how many sheets vanish on each trip. The sentence under the winner says at what rate it gives up first place, and pressing that rate takes the slider there.
+5. Under **What your hotels lose**, enter the sheets that each hotel was sent and lost. Press a hotel's rate, or your overall one, to take the slider there.
+6. Under **The order**, give the weeks that the counts cover and the weeks that the order must last, and read what to ask the mill for.
 
 There's no server. What you enter is kept in your browser.
 
@@ -27,6 +29,21 @@ The cheapest complete sheet gets 100 for cost, and each doubling of cost per use
     score for cost = 100 − 50 × log₂(its cost ÷ the cheapest's)
 
 A mark of 7 gets 70. The score is the weighted average of the three. A new cheapest sheet takes the same number of points from every other, so it can't change their order.
+
+A hotel is complete when it has both counts, and no more missing than sent. Only complete hotels count. The order is worked out at the slider's rate, from trips and cost per use as they're ranked, in millionths. A twelfth of a dozen's price is never rounded, and halves round up.
+
+    loss rate     = missing ÷ sent, to the nearest 0.1%
+    uses to cover = all sent × weeks to last ÷ weeks counted, rounded up
+    sheets needed = uses ÷ trips, rounded up
+    sheets bought = those in the fewest whole cases that hold the sheets needed
+    mill's bill   = sheets bought × price, to the nearest cent
+    running cost  = uses × cost per use, to the nearest dollar
+
+These must always hold:
+
+- An order covers the uses, and one case fewer (or one sheet, if it's sold singly) wouldn't. Raising losses never makes a sheet's order smaller.
+- The sheets named beside a hotel are exactly the winners at its rate. Splitting a hotel's counts over two complete lines changes neither the overall rate nor any order.
+- A dozen at twelve times the price gives exactly the same costs, scores and order. At a given loss rate, hotels, weeks and case sizes never change a cost per use, a score or a place.
 
 ## The rules, and what's proved
 
@@ -89,7 +106,12 @@ One rule is checked as the page runs. A saved book is tested against the limits,
 - **A name isn't a figure,** so a sheet can win without one.
 - **Sheets whose titles would be exactly the same** are each followed by their thread, as in "Heritage Twill (madder)", whether they're complete or not. A sheet that was named "Heritage Twill (madder)" then gets its thread too. Capitals and inner spaces count as differences. The names stay as they were typed, and the notice of a removal uses the title that the sheet had.
 - **A missing figure keeps a sheet out,** even when it's weighted at zero.
-- **Text that isn't a valid figure counts as missing.** Every number counts and is saved as it's typed. A washing or drying rate can't be blank or zero, so there the rate from before the edit stands, and the page says so.
+- **Text that isn't a valid figure counts as missing.** Every number counts and is saved as it's typed. A washing or drying rate can't be blank or zero, and nor can a number of weeks, so there the value from before the edit stands, and the page says so.
+- **In a hotel's count, a comma only sets off thousands.** So "10,40" and "0,400" are refused, and so is any point. In every other figure, including weeks and a case's size, a comma is a decimal point.
+- **A case of 1 is still a case.** A sheet is only sold singly if its case's size is blank or refused.
+- **A hotel with no name goes by its line,** as in "Hotel 4", in labels and in the notice of its removal. Two with one name are followed by their lines.
+- **Pressing a hotel's rate, or the overall one, doesn't scroll to the slider,** so the order stays in view.
+- **If the overall rate is past 10%,** the slider can't reach it, so the order always has its warning.
 - **A price or a rate may begin with the book's own sign,** with or without a space after it. Any other sign is refused, and so is a sign on any other figure.
 - **A bar is as long as its score,** and is empty at zero or below. A cost that scores below zero shrinks the parts for feel and ironing in proportion.
 - **Costs that are equal to the millionth tie,** so between two very like sheets a tie can come and go as losses rise.
@@ -97,8 +119,9 @@ One rule is checked as the page runs. A saved book is tested against the limits,
 - **The slider stops at 10%,** but the winner's sentence looks as far as 100%, and at lower rates too.
 - **The ledger rounds to cents.** Washing and drying shows as 0.00 if it's under half a cent for 1,000 uses, which takes a weight of 0.002 or less. It's still in the cost that's scored.
 - **Units are labels.** Choosing euros or kilograms converts nothing, and changes no figure. So text that was refused for its sign has to be typed again once the book is in that currency, and until then its field is blank, or shows the rate in use.
-- **Only the book as it stands and the loss rate are saved.** A mistyped figure is blank after a reload, and a removed sheet can only be put back while its notice shows.
-- **Limits.** A price goes up to 999.99, a weight or a rate to 20, and washes to 999. A mark is a whole number from 1 to 10.
+- **Only the book as it stands and the loss rate are saved.** A mistyped figure is blank after a reload, and a removed sheet or hotel can only be put back while its notice shows.
+- **An older book** opens with prices each, no cases, no hotels, 13 weeks counted and 26 to last. **Start afresh** keeps the hotels and weeks, and **Restore the samples** replaces them.
+- **Limits.** A price goes up to 999.99, each or a dozen, a weight or a rate to 20, washes and a case's size to 999, weeks to 104, and a count to 9,999,999. A mark is a whole number from 1 to 10. There's room for 40 hotels.
 
 ## The code
 
