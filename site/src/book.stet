@@ -1,6 +1,6 @@
 // All that the owner has entered, and the changes that she can make to it.
 import json { Json }
-import ./cost { Tariff }
+import ./cost { Lot, Tariff }
 import ./entry { Figure }
 import ./ranking { Comparison, Priorities }
 import ./samples
@@ -119,6 +119,19 @@ pub fn Book.enter_figure(edit self, thread: Thread, figure: Figure, text: Str) {
 
   at = @find(thread) else return
   figure.enter(edit @comparison.sheets[at], text, @units.currency)
+}
+
+pub fn Book.set_lot(edit self, thread: Thread, lot: Lot) {
+  // The price keeps its figure.
+  claim @has_settings_of(old self)
+  claim @comparison.sheets == (old @comparison.sheets).map(sheet => if sheet.thread == thread {
+    Sheet { ..sheet, lot }
+  } else {
+    sheet
+  })
+
+  at = @find(thread) else return
+  @comparison.sheets[at].lot = lot
 }
 
 pub fn Book.set_priorities(edit self, priorities: Priorities) {

@@ -18,6 +18,12 @@ pub type Price = Int where 1 <= it <= max_price    // In cents.
 pub type Weight = Int where 1 <= it <= max_weight  // In thousandths of a pound or a kilogram.
 pub type Washes = Int where 1 <= it <= max_washes
 
+// How many sheets a price buys.
+pub table Lot | label: Str | sheets: Int {
+  each        | "each"     | 1
+  dozen       | "a dozen"  | 12
+}
+
 // In tenths of a cent for each unit of weight. It can't be zero, so laundering is never left out.
 pub type Rate = Int where 1 <= it <= max_rate
 pub data Tariff { washing: Rate, drying: Rate }
@@ -62,24 +68,34 @@ pub fn expected_uses(washes: Washes, loss: Loss) -> Uses {
   uses
 }
 
-// Returns the price of a sheet, spread over its uses.
-fn purchase_cost(price: Price, uses: Uses) -> Int { price * (million / 100) * million / uses }
+// Returns a price, spread over the uses of all the sheets that it buys. That takes one division, so
+// a twelfth is never rounded on the way.
+fn purchase_cost(price: Price, lot: Lot, uses: Uses) -> Int {
+  price * (million / 100) * million / (lot.sheets * uses)
+}
 
 fn laundering_cost(weight: Weight, tariff: Tariff) -> Int {
   weight * (tariff.washing + tariff.drying)
 }
 
 // The figures of a sheet that its cost depends on.
-pub data Cloth { price: Price, weight: Weight, washes: Washes }
+pub data Cloth { price: Price, lot: Lot = :each, weight: Weight, washes: Washes }
+
+// The uses that the price pays for.
+spec fn Cloth.uses_bought(self, loss: Loss) -> Int {
+  if @lot is :dozen { 12 * uses_left(@washes, loss) } else { uses_left(@washes, loss) }
+}
 
 pub fn Cloth.cost_per_use(self, tariff: Tariff, loss: Loss) -> Cost {
   spec laundering = @weight * tariff.washing + @weight * tariff.drying
-  claim result == @price * 10_000 * million / uses_left(@washes, loss) + laundering
+  claim result == @price * 10_000 * million / @uses_bought(loss) + laundering
 
   // However long a sheet lasts, a use costs more than washing and drying it, and those aren't free.
-  claim result > laundering > 0
+  // Only a cent a dozen can come to less than a millionth a use, and so add nothing.
+  claim result >= laundering > 0
+  claim result > laundering or (@price == 1 and @lot is :dozen and @washes > 833)
 
-  purchase_cost(@price, expected_uses(@washes, loss)) + laundering_cost(@weight, tariff)
+  purchase_cost(@price, @lot, expected_uses(@washes, loss)) + laundering_cost(@weight, tariff)
 }
 
 // What a thousand uses cost, in cents. `wear` is what would be spent on sheets if none were lost,
@@ -94,24 +110,25 @@ pub fn cents_per_thousand(cost: Int) -> Int {
 }
 
 // Whether `cents` is less than a cent from the price of enough sheets for a thousand uses.
-spec fn buys_a_thousand_uses(cents: Int, price: Price, uses_each: Int) -> Bool {
-  (cents - 1) * uses_each < 1000 * million * price < (cents + 1) * uses_each
+spec fn buys_a_thousand_uses(cents: Int, price: Price, uses_bought: Int) -> Bool {
+  (cents - 1) * uses_bought < 1000 * million * price < (cents + 1) * uses_bought
 }
 
-proof fn rounding_loses_under_a_cent(cents: Int, price: Price, uses_each: Uses) {
-  require 10 * (cents - 1) < purchase_cost(price, uses_each) < 10 * (cents + 1)
-  claim buys_a_thousand_uses(cents, price, uses_each)
+proof fn rounding_loses_under_a_cent(cents: Int, price: Price, lot: Lot, uses_each: Uses) {
+  require 10 * (cents - 1) < purchase_cost(price, lot, uses_each) < 10 * (cents + 1)
+  claim buys_a_thousand_uses(cents, price, lot.sheets * uses_each)
 }
 
 // The running totals are rounded, and not the parts, so that the parts add up to the cent.
 pub fn Cloth.bill(self, tariff: Tariff, loss: Loss) -> Bill {
   claim result.total == cents_per_thousand(@cost_per_use(tariff, loss))
   claim result.wear + result.losses + result.laundering == result.total
-  claim result.wear > 0 and result.losses >= 0
+  claim result.wear >= 0 and result.losses >= 0
+  claim result.wear > 0 or (@lot is :dozen and @price < 12)
   claim result.laundering == (@weight * tariff.washing + @weight * tariff.drying + 5) / 10
   claim result.losses == result.total - cents_per_thousand(@cost_per_use(tariff, 0))
-  claim buys_a_thousand_uses(result.wear, @price, @washes * million)
-  claim buys_a_thousand_uses(result.wear + result.losses, @price, uses_left(@washes, loss))
+  claim buys_a_thousand_uses(result.wear, @price, @lot.sheets * @washes * million)
+  claim buys_a_thousand_uses(result.wear + result.losses, @price, @uses_bought(loss))
   claim never panics
 
   proof losses_never_make_a_sheet_cheaper(self, tariff, 0, loss)
@@ -120,8 +137,13 @@ pub fn Cloth.bill(self, tariff: Tariff, loss: Loss) -> Bill {
   total = cents_per_thousand(@cost_per_use(tariff, loss))
 
   // Each of these is the difference of two rounded totals.
-  proof rounding_loses_under_a_cent(without_losses - laundering, @price, expected_uses(@washes, 0))
-  proof rounding_loses_under_a_cent(total - laundering, @price, expected_uses(@washes, loss))
+  proof rounding_loses_under_a_cent(
+    without_losses - laundering,
+    @price,
+    @lot,
+    expected_uses(@washes, 0),
+  )
+  proof rounding_loses_under_a_cent(total - laundering, @price, @lot, expected_uses(@washes, loss))
   Bill { wear: without_losses - laundering, losses: total - without_losses, laundering, total }
 }
 
@@ -158,8 +180,8 @@ pub proof fn a_better_cloth_is_never_dearer(
   tariff: Tariff,
   loss: Loss,
 ) {
-  require better.price <= worse.price and better.weight <= worse.weight
-  require better.washes >= worse.washes
+  require better.price * worse.lot.sheets <= worse.price * better.lot.sheets
+  require better.weight <= worse.weight and better.washes >= worse.washes
   claim better.cost_per_use(tariff, loss) <= worse.cost_per_use(tariff, loss)
 
   more_washes_never_shorten_life(worse.washes, better.washes, loss)

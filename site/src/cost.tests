@@ -39,3 +39,15 @@ test "washing and drying only round to nothing below half a cent for a thousand 
   expect wisp.bill(Tariff { washing: 2, drying: 2 }, 0).laundering == 0
   expect wisp.bill(Tariff { washing: 3, drying: 2 }, 0).laundering == 1
 }
+
+test "a twelfth of a dozen's price isn't rounded to cents" {
+  // $1 over 36 uses, where 8 cents each would give 26,666.
+  expect Cloth { ..cloth, price: 100, lot: :dozen }.cost_per_use(tariff, 0) == 27_777 + 120_000
+}
+
+test "a cent a dozen can come to under a millionth a use, and washing and drying still count" {
+  gift = Cloth { ..cloth, price: 1, lot: :dozen, washes: 834 }
+  expect Cloth { ..gift, washes: 833 }.cost_per_use(tariff, 0) == 120_001
+  expect gift.cost_per_use(tariff, 0) == 120_000
+  expect gift.bill(tariff, 0) == Bill { wear: 0, losses: 0, laundering: 12_000, total: 12_000 }
+}

@@ -84,6 +84,7 @@ pub spec fn Figure.was_entered(
   units = @scale.read(text, currency)
   after.thread == before.thread
     and after.name == before.name
+    and after.lot == before.lot
     and after.price == (if self is :price { units } else { before.price })
     and after.weight == (if self is :weight { units } else { before.weight })
     and after.washes == (if self is :washes { units } else { before.washes })

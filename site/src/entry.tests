@@ -41,7 +41,7 @@ test "washes and marks are whole numbers" {
 }
 
 test "a figure that's written and typed back is unchanged" (sheet: Sheet) {
-  var retyped = Sheet { thread: sheet.thread, name: sheet.name }
+  var retyped = Sheet { thread: sheet.thread, name: sheet.name, lot: sheet.lot }
   for figure in Figure.all {
     if figure.get(sheet) is some(units) {
       figure.enter(edit retyped, figure.scale.write(units), :dollars)

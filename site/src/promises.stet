@@ -8,7 +8,7 @@ import ./standings { winners_at, wins }
 // Whether two sheets differ only in things that are weighted at zero.
 spec fn are_alike(a: Sheet, b: Sheet, priorities: Priorities) -> Bool {
   a.has_gap() == b.has_gap()
-    and (priorities.cost == 0 or (a.price, a.weight, a.washes) == (b.price, b.weight, b.washes))
+    and (priorities.cost == 0 or (a.price, a.lot, a.weight, a.washes) == (b.price, b.lot, b.weight, b.washes))
     and (priorities.feel == 0 or a.feel == b.feel)
     and (priorities.ironing == 0 or a.ironing == b.ironing)
 }

@@ -76,12 +76,13 @@ fn modeled_cost(figures: Figures, tariff: Tariff, loss: Loss) -> F64 {
   }
 
   rate = F64(tariff.washing + tariff.drying) / 1000.0
-  F64(figures.cloth.price) / 100.0 / trips + F64(figures.cloth.weight) / 1000.0 * rate
+  price = F64(figures.cloth.price) / (if figures.cloth.lot is :dozen { 1200.0 } else { 100.0 })
+  price / trips + F64(figures.cloth.weight) / 1000.0 * rate
 }
 
 fn sheet_with(figures: Figures) -> Sheet {
-  Figures { cloth: Cloth { price, weight, washes }, feel, ironing } = figures
-  Sheet { thread: :indigo, price, weight, washes, feel, ironing }
+  Figures { cloth: Cloth { price, lot, weight, washes }, feel, ironing } = figures
+  Sheet { thread: :indigo, price, lot, weight, washes, feel, ironing }
 }
 
 test "costs and scores match a plain model" (

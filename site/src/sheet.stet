@@ -1,5 +1,5 @@
 // A candidate as its owner has entered it, which may have gaps.
-import ./cost { Cloth, Price, Washes, Weight }
+import ./cost { Cloth, Lot, Price, Washes, Weight }
 
 pub const top_mark = 10
 pub type Mark = Int where 1 <= it <= top_mark
@@ -12,6 +12,7 @@ pub data Sheet {
   key thread: Thread,
   name: Text = "",
   price: Price? = none,
+  lot: Lot = :each,
   weight: Weight? = none,
   washes: Washes? = none,
   feel: Mark? = none,
@@ -29,9 +30,9 @@ pub fn Sheet.figures(self) -> Figures? {
   claim (result is none) == @has_gap()
   claim if result is some(Figures { cloth, feel, ironing }) {
     (@price == cloth.price and @weight == cloth.weight and @washes == cloth.washes)
-      and (@feel == feel and @ironing == ironing)
+      and (@lot == cloth.lot and @feel == feel and @ironing == ironing)
   }
 
-  cloth = Cloth { price: try @price, weight: try @weight, washes: try @washes }
+  cloth = Cloth { price: try @price, lot: @lot, weight: try @weight, washes: try @washes }
   Figures { cloth, feel: try @feel, ironing: try @ironing }
 }

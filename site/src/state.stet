@@ -1,7 +1,7 @@
 // What the page knows, and the ways to change it.
 import storage
 import ./book { Book }
-import ./cost { Tariff }
+import ./cost { Lot, Tariff }
 import ./entry { Figure }
 import ./handover { Forecast }
 import ./ranking { Priorities }
@@ -51,6 +51,8 @@ pub fn rename(thread: Thread, name: Str) { @saved_book.change(it => it.rename(th
 pub fn enter_figure(thread: Thread, figure: Figure, text: Str) {
   @saved_book.change(it => it.enter_figure(thread, figure, text))
 }
+
+pub fn set_lot(thread: Thread, lot: Lot) { @saved_book.change(it => it.set_lot(thread, lot)) }
 
 pub fn insert(sheet: Sheet, at: Size? = none) -> Bool {
   @saved_book.change(it => it.insert(sheet, at: at))

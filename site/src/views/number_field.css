@@ -1,3 +1,5 @@
+.field { display: grid; grid-template-columns: minmax(0, 1fr) auto; align-content: start }
+
 label {
   display: flex;
   align-items: baseline;
@@ -36,4 +38,4 @@ input {
 label:hover input, input:focus { background: #fffdf6 }
 label.blank input { margin-inline: 0.2rem; background: #fbe7a6 }
 label input[aria-invalid="true"] { background: var(--destructive-soft); color: var(--destructive) }
-p { padding-top: 0.2rem; color: var(--destructive); font-size: 0.85rem }
+p { grid-column: 1 / -1; padding-top: 0.2rem; color: var(--destructive); font-size: 0.85rem }

@@ -5,7 +5,7 @@ import ../units { Currency }
 data Draft { text: Text, units: Int? }
 
 // A ruled line with a label and a number. `on.type` has the text at each key, and `on.finish` comes
-// once the person has pressed Enter or left the field.
+// once the person has pressed Enter or left the field. `children` go at the end of the line.
 pub view NumberField(
   label: Str,
   full_label: Str,
@@ -16,6 +16,7 @@ pub view NumberField(
   is_required: Bool = false,
   on.type: Text,
   on.finish,
+  children: view() = view() {},
 ) {
   // What's typed stays as it is, so that "1." isn't rewritten to "1.00" under the cursor.
   var draft: Draft? = none
@@ -52,6 +53,7 @@ pub view NumberField(
       />
       <span class="unit">{suffix}</span>
     </label>
+    children()
     if @is_invalid {
       <p role="alert">
         {scale.advice(@text, currency)}

@@ -37,6 +37,23 @@
   text-overflow: ellipsis;
 }
 
+select {
+  field-sizing: content;
+  width: auto;
+  height: auto;
+  min-height: 0;
+  padding: 0.2rem 1rem 0 0.1rem;
+  border: 0;
+  border-bottom: 1px dotted var(--rule);
+  border-radius: 0;
+  background-color: transparent;
+  background-position: right 0 top 60%;
+  box-shadow: none;
+  color: var(--pen);
+  font-size: 0.95rem;
+  font-style: italic;
+}
+
 .outcome { margin-top: 0.6rem; color: var(--muted-foreground); font-size: 0.9rem }
 .outcome strong { display: block; color: var(--foreground); font-size: 1.3rem; font-weight: normal }
 

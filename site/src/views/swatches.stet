@@ -1,5 +1,5 @@
 // The candidates, side by side, where their figures are entered.
-import ../cost { expected_uses }
+import ../cost { Lot, expected_uses }
 import ../display
 import ../entry { Figure, missing_figures }
 import ../sheet { Sheet, top_mark }
@@ -58,11 +58,23 @@ view Swatch(sheet: Sheet, title: Str) {
         currency={state.currency}
         suffix={suffix(figure, state.book.units.weight)}
         on.type={state.enter_figure(sheet.thread, figure, value)}
-      />
+      >
+        if figure is :price { <LotPicker sheet={sheet} title={title}/> }
+      </NumberField>
     }
     if @standing is some(standing) { <Outcome standing={standing}/> } else { <Gaps sheet={sheet}/> }
     <RemoveSheet thread={sheet.thread} title={title}/>
   </article>
+}
+
+view LotPicker(sheet: Sheet, title: Str) {
+  <select
+    aria-label="Each or a dozen, {title}"
+    value={sheet.lot}
+    on.change={state.set_lot(sheet.thread, value)}
+  >
+    for lot in Lot.all { <option value={lot.name}>{lot.label}</option> }
+  </select>
 }
 
 fn suffix(figure: Figure, weight_unit: WeightUnit) -> Text {

@@ -120,3 +120,25 @@ test "a weight can't have a currency's sign" {
   tab.type("Weight, Harbor Percale", "$1.55")
   expect tab.texts(css(".thread-madder .ticket")) == ["Incomplete"]
 }
+
+test "switching a price to a dozen keeps its figure and its limit" {
+  tab = open_tab("/")
+  tab.type("Each or a dozen, Harbor Percale", "a dozen")
+  expect tab.value("Price, Harbor Percale") == "9.20"
+  expect tab.texts(css(".outcome strong")) == ["$0.349 a use", "$0.242 a use", "$0.336 a use"]
+  tab.type("Price, Harbor Percale", "1000")
+  expect tab.texts(css(".field p"))
+    == ["Enter a number from 0.01 to 999.99, with up to 2 decimals."]
+}
+
+test "$110 a dozen is saved, and costs less than $9.17 each" {
+  total = css(".ledger tr:has(.thread-madder) strong")
+  tab = open_tab("/")
+  tab.type("Price, Harbor Percale", "110")
+  tab.type("Each or a dozen, Harbor Percale", "a dozen")
+  tab.reload()
+  expect tab.value("Each or a dozen, Harbor Percale") == "dozen" and tab.texts(total) == ["$340.64"]
+  tab.type("Each or a dozen, Harbor Percale", "each")
+  tab.type("Price, Harbor Percale", "9.17")
+  expect tab.texts(total) == ["$340.68"]
+}
