@@ -1,7 +1,7 @@
 // All that the owner has entered, and the changes that she can make to it.
 import json { Json }
 import ./cost { Lot, Tariff }
-import ./entry { Figure }
+import ./entry { Figure, case_scale }
 import ./ranking { Comparison, Priorities }
 import ./samples
 import ./sheet { Sheet, Thread }
@@ -132,6 +132,18 @@ pub fn Book.set_lot(edit self, thread: Thread, lot: Lot) {
 
   at = @find(thread) else return
   @comparison.sheets[at].lot = lot
+}
+
+pub fn Book.enter_case_size(edit self, thread: Thread, text: Str) {
+  claim @has_settings_of(old self)
+  claim @comparison.sheets == (old @comparison.sheets).map(sheet => if sheet.thread == thread {
+    Sheet { ..sheet, case_size: case_scale.read(text, @units.currency) }
+  } else {
+    sheet
+  })
+
+  at = @find(thread) else return
+  @comparison.sheets[at].case_size = case_scale.read(text, @units.currency)
 }
 
 pub fn Book.set_priorities(edit self, priorities: Priorities) {

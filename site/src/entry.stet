@@ -2,7 +2,7 @@
 import unicode
 import ./cost { max_price, max_rate, max_washes, max_weight }
 import ./display
-import ./sheet { Sheet, top_mark }
+import ./sheet { Sheet, max_case_size, top_mark }
 import ./units { Currency }
 
 // What a field takes: from 1 to `most` small units, typed with up to `places` decimal places.
@@ -54,6 +54,7 @@ pub fn Scale.advice(self, text: Str, currency: Currency) -> Text {
 }
 
 pub const rate_scale = Scale { places: 3, most: max_rate, is_money: true }
+pub const case_scale = Scale { places: 0, most: max_case_size }
 
 pub table Figure | label: Str        | scale: Scale {
   price          | "Price"           | Scale { places: 2, most: max_price, is_money: true }
@@ -85,6 +86,7 @@ pub spec fn Figure.was_entered(
   after.thread == before.thread
     and after.name == before.name
     and after.lot == before.lot
+    and after.case_size == before.case_size
     and after.price == (if self is :price { units } else { before.price })
     and after.weight == (if self is :weight { units } else { before.weight })
     and after.washes == (if self is :washes { units } else { before.washes })

@@ -41,7 +41,13 @@ test "washes and marks are whole numbers" {
 }
 
 test "a figure that's written and typed back is unchanged" (sheet: Sheet) {
-  var retyped = Sheet { thread: sheet.thread, name: sheet.name, lot: sheet.lot }
+  var retyped = Sheet {
+    thread: sheet.thread,
+    name: sheet.name,
+    lot: sheet.lot,
+    case_size: sheet.case_size,
+  }
+
   for figure in Figure.all {
     if figure.get(sheet) is some(units) {
       figure.enter(edit retyped, figure.scale.write(units), :dollars)
@@ -52,7 +58,7 @@ test "a figure that's written and typed back is unchanged" (sheet: Sheet) {
 }
 
 test "every value of every field reads back as it's written, and the next one up is refused" {
-  for scale in Figure.all.map(figure => figure.scale) + [rate_scale] {
+  for scale in Figure.all.map(figure => figure.scale) + [rate_scale, case_scale] {
     for units in 1..=scale.most { expect scale.read(scale.write(units), :dollars) == units }
     expect scale.read(scale.write(scale.most + 1).replace(",", ""), :dollars) is none
   }

@@ -16,6 +16,7 @@ pub const comparison = Comparison {
       washes: 300,
       feel: 9,
       ironing: 8,
+      case_size: 24,
     },
     Sheet {
       thread: :madder,
@@ -25,6 +26,7 @@ pub const comparison = Comparison {
       washes: 110,
       feel: 7,
       ironing: 8,
+      case_size: 36,
     },
     Sheet {
       thread: :moss,
@@ -34,6 +36,7 @@ pub const comparison = Comparison {
       washes: 50,
       feel: 5,
       ironing: 5,
+      case_size: 60,
     },
     Sheet {
       thread: :ochre,

@@ -4,6 +4,9 @@ import ./cost { Cloth, Lot, Price, Washes, Weight }
 pub const top_mark = 10
 pub type Mark = Int where 1 <= it <= top_mark
 
+pub const max_case_size = 999
+pub type CaseSize = Int where 1 <= it <= max_case_size
+
 // Laundries tell their linen apart by a colored thread in the hem, and so does this page. There
 // are five, since that many swatches fit side by side.
 pub type Thread = indigo | madder | moss | ochre | plum
@@ -17,6 +20,7 @@ pub data Sheet {
   washes: Washes? = none,
   feel: Mark? = none,
   ironing: Mark? = none,
+  case_size: CaseSize? = none,  // This isn't a gap. Without it, the sheet is sold singly.
 }
 
 // A full set of figures, which is the only thing that can be scored.

@@ -54,6 +54,10 @@ pub fn enter_figure(thread: Thread, figure: Figure, text: Str) {
 
 pub fn set_lot(thread: Thread, lot: Lot) { @saved_book.change(it => it.set_lot(thread, lot)) }
 
+pub fn enter_case_size(thread: Thread, text: Str) {
+  @saved_book.change(it => it.enter_case_size(thread, text))
+}
+
 pub fn insert(sheet: Sheet, at: Size? = none) -> Bool {
   @saved_book.change(it => it.insert(sheet, at: at))
 }

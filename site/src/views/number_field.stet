@@ -6,6 +6,7 @@ data Draft { text: Text, units: Int? }
 
 // A ruled line with a label and a number. `on.type` has the text at each key, and `on.finish` comes
 // once the person has pressed Enter or left the field. `children` go at the end of the line.
+// A blank is marked as a gap, unless `blank_means` says what it stands for.
 pub view NumberField(
   label: Str,
   full_label: Str,
@@ -14,6 +15,7 @@ pub view NumberField(
   currency: Currency,
   suffix: Str = "",
   is_required: Bool = false,
+  blank_means: Str? = none,
   on.type: Text,
   on.finish,
   children: view() = view() {},
@@ -32,7 +34,7 @@ pub view NumberField(
   live is_invalid = (is_required or not @text.is_blank()) and scale.read(@text, currency) is none
 
   <div class="field">
-    <label class.blank={@text.is_blank()}>
+    <label class.blank={@text.is_blank() and blank_means is none}>
       <span class="label">{label}</span>
       <span class="unit">
         if scale.is_money { {currency.sign} }
@@ -42,7 +44,7 @@ pub view NumberField(
         aria-invalid={@is_invalid}
         inputmode={if scale.places == 0 { "numeric" } else { "decimal" }}
         autocomplete="off"
-        placeholder="?"
+        placeholder={blank_means else "?"}
         value={@text}
         on.input={
           @draft = Draft { text: value, units: scale.read(value, currency) }
@@ -58,6 +60,7 @@ pub view NumberField(
       <p role="alert">
         {scale.advice(@text, currency)}
         if is_required and units is some(kept) { " Until then, it stays at {scale.write(kept)}." }
+        if blank_means is some(meaning) { " Until then, it’s {meaning}." }
       </p>
     }
   </div>

@@ -1,7 +1,7 @@
 // The candidates, side by side, where their figures are entered.
 import ../cost { Lot, expected_uses }
 import ../display
-import ../entry { Figure, missing_figures }
+import ../entry { Figure, case_scale, missing_figures }
 import ../sheet { Sheet, top_mark }
 import ../standings { Standing }
 import ../state
@@ -62,6 +62,15 @@ view Swatch(sheet: Sheet, title: Str) {
         if figure is :price { <LotPicker sheet={sheet} title={title}/> }
       </NumberField>
     }
+    <NumberField
+      label="Sheets in a case"
+      full_label="Sheets in a case, {title}"
+      scale={case_scale}
+      units={sheet.case_size}
+      currency={state.currency}
+      blank_means="sold singly"
+      on.type={state.enter_case_size(sheet.thread, value)}
+    />
     if @standing is some(standing) { <Outcome standing={standing}/> } else { <Gaps sheet={sheet}/> }
     <RemoveSheet thread={sheet.thread} title={title}/>
   </article>

@@ -142,3 +142,17 @@ test "$110 a dozen is saved, and costs less than $9.17 each" {
   tab.type("Price, Harbor Percale", "9.17")
   expect tab.texts(total) == ["$340.68"]
 }
+
+test "a case's size is saved, and a sheet without one is still complete" {
+  titles = ["Heritage Twill", "Harbor Percale", "Everyday Muslin", "Regent Sateen"]
+  fields = titles.map(title => "Sheets in a case, {title}")
+  tab = open_tab("/")
+  expect fields.map(field => tab.value(field)) == ["24", "36", "60", ""]
+  for at, text in ["1000", "", "999"] { tab.type(fields[at], text) }
+  expect tab.texts(css(".field p"))
+    == ["Enter a whole number from 1 to 999. Until then, it’s sold singly."]
+  tab.reload()
+  expect fields.map(field => tab.value(field)) == ["", "", "999", ""]
+  expect tab.texts(css(".race .score")) == ["91.6", "86.4", "75.0"]
+  expect tab.texts(css(".swatch .blank .label")) == ["Washes survived"]
+}
