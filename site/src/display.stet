@@ -5,7 +5,7 @@ import ./units { Currency }
 
 // Writes a count of small units as a decimal, so that 1350 with two places is "13.50".
 pub fn decimal(units: Int, places: Size) -> Text {
-  if places == 0 { return "{units}" }
+  if places == 0 { return units.with_commas() }
   scale = 10.pow(places)
   "{(units / scale).with_commas()}.{(units % scale).zero_pad(places)}"
 }

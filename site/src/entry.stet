@@ -2,16 +2,22 @@
 import unicode
 import ./cost { max_price, max_rate, max_washes, max_weight }
 import ./display
+import ./hotel { Hotel, max_count }
 import ./sheet { Sheet, max_case_size, top_mark }
 import ./units { Currency }
 
-// What a field takes: from 1 to `most` small units, typed with up to `places` decimal places.
+// What a field takes: from `least` to `most` small units, typed with up to `places` decimal places.
 // Money may begin with the sign of the book's currency.
-pub data Scale { places: Size, most: Int, is_money: Bool = false }
+pub data Scale {
+  places: Size,
+  least: Int = 1,
+  most: Int,
+  is_money: Bool = false,
+  has_thousands: Bool = false,
+}
 
-// A comma is read as a decimal point. No figure reaches a thousand, so none needs it for grouping.
 pub fn Scale.read(self, text: Str, currency: Currency) -> Int? {
-  claim if result is some(units) { 1 <= units <= @most }
+  claim if result is some(units) { @least <= units <= @most }
 
   trimmed = unicode.trim(text)
   number = if @is_money and trimmed.strip_prefix(currency.sign) is some(rest) {
@@ -20,12 +26,23 @@ pub fn Scale.read(self, text: Str, currency: Currency) -> Int? {
     trimmed
   }
 
+  units = try (if @has_thousands { read_thousands(number) } else { read_decimal(number, @places) })
+  if @least <= units <= @most { units } else { none }
+}
+
+// A comma is read as a decimal point, since these figures never reach a thousand.
+fn read_decimal(number: Str, places: Size) -> Int? {
   typed = number.replace(",", ".")
   (whole, after_point) = typed.cut('.')
   fraction = after_point else ""
-  if fraction.size > @places { return none }
-  units = try "{whole}{fraction.pad_end(@places, fill: '0')}".parse_digits(10)
-  if 1 <= units <= @most { Int(units) } else { none }
+  if fraction.size > places { return none }
+  "{whole}{fraction.pad_end(places, fill: '0')}".parse_digits(10)
+}
+
+// Commas have to be just where they'd be written, since "10,40" may be a slip or a decimal.
+fn read_thousands(number: Str) -> Int? {
+  whole = try number.replace(",", "").parse_digits(10)
+  if number.has(',') and number != whole.with_commas() { none } else { whole }
 }
 
 fn has_foreign_sign(text: Str, currency: Currency) -> Bool {
@@ -48,7 +65,11 @@ pub fn Scale.advice(self, text: Str, currency: Currency) -> Text {
     return "Your figures aren’t converted, so enter this one in {currency.name}."
   }
 
-  range = "from {@write(1)} to {@write(@most)}"
+  range = "from {@write(@least)} to {@write(@most)}"
+  if @has_thousands {
+    return "Enter a whole number {range}, written like 1200 or 1,200."
+  }
+
   if @places == 0 { return "Enter a whole number {range}." }
   "Enter a number {range}, with up to {@places} decimals."
 }
@@ -114,4 +135,18 @@ pub fn missing_figures(sheet: Sheet) -> List<Figure> {
   claim result.is_empty() == not sheet.has_gap()
 
   Figure.all.filter(figure => figure.get(sheet) is none)
+}
+
+const sent_scale = Scale { places: 0, most: max_count, has_thousands: true }
+
+pub table Count | label: Str       | scale: Scale {
+  sent          | "Sheets sent"    | sent_scale
+  missing       | "Sheets missing" | Scale { ..sent_scale, least: 0 }
+}
+
+pub fn Count.get(self, hotel: Hotel) -> Int? {
+  match self {
+    :sent => hotel.sent
+    :missing => hotel.missing
+  }
 }

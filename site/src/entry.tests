@@ -94,3 +94,31 @@ test "every text of up to five likely keys is read as a plain model reads it" {
       is none
   }
 }
+
+test "a count is read with or without commas between its thousands" {
+  scale = each(Count.sent, Count.missing).scale
+  expect scale.read(each("62400", "62,400", " 62,400\u{a0}", "062400"), :dollars) == 62_400
+  expect scale.read("9,999,999", :dollars) == max_count and scale.write(max_count) == "9,999,999"
+}
+
+test "what isn't a count is refused, and never guessed at" {
+  scale = each(Count.sent, Count.missing).scale
+  refused = [
+    "", " ", ",", ".", "10,40", "10.400", "10400.", "10400,", ",400", "0,400", "1,0400", "1000,000",
+    "1,,000", "10 400", "$10400", "-0", "+5", "1e3", "10,000,000", "99999999999999999999999",
+  ]
+  expect refused.first_where(text => scale.read(text, :dollars) is not none) is none
+}
+
+test "none may be missing, but some have to be sent" {
+  expect Count.missing.scale.read("0", :dollars) == 0
+  expect Count.sent.scale.read("0", :dollars) is none
+}
+
+test "a count that's written and typed back is unchanged" (hotel: Hotel) {
+  for count in Count.all {
+    number = count.get(hotel) else continue
+    expect count.scale.read(count.scale.write(number), :dollars) == number
+    expect count.scale.read("{number}", :dollars) == number
+  }
+}
