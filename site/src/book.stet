@@ -2,13 +2,18 @@
 import json { Json }
 import ./cost { Lot, Tariff }
 import ./entry { Figure, case_scale }
+import ./hotels { Hotels }
 import ./ranking { Comparison, Priorities }
 import ./samples
 import ./sheet { Sheet, Thread }
 import ./units { Units }
 
 // The page knows a sheet by its thread, so no two may have the same one.
-pub type Book { pub readonly comparison: Comparison, pub readonly units: Units = Units {} }
+pub type Book {
+  pub readonly comparison: Comparison,
+  pub readonly units: Units = Units {},
+  pub hotels: Hotels = Hotels(),
+}
   // allow(slow-guard): With five threads, a repeat turns up by the sixth sheet.
   claim every later, sheet in @comparison.sheets {
     every earlier in 0..later { @comparison.sheets[earlier].thread != sheet.thread }
@@ -16,13 +21,18 @@ pub type Book { pub readonly comparison: Comparison, pub readonly units: Units =
 
 pub Book is Json
 
-pub fn Book.of_samples() -> Book { Book { comparison: samples.comparison } }
+pub fn Book.of_samples() -> Book {
+  Book { comparison: samples.comparison, hotels: samples.hotel_counts() }
+}
 
 // Whether two books differ only in their sheets.
 spec fn Book.has_settings_of(self, other: Book) -> Bool {
-  @units == other.units
+  @has_counts_of(other)
+    and @units == other.units
     and @comparison == Comparison { ..other.comparison, sheets: @comparison.sheets }
 }
+
+spec fn Book.has_counts_of(self, other: Book) -> Bool { @hotels == other.hotels }
 
 fn Book.find(self, thread: Thread) -> Size? {
   @comparison.sheets.find_where(sheet => sheet.thread == thread)
@@ -148,12 +158,14 @@ pub fn Book.enter_case_size(edit self, thread: Thread, text: Str) {
 
 pub fn Book.set_priorities(edit self, priorities: Priorities) {
   claim @comparison == Comparison { ..old @comparison, priorities } and @units == old @units
+  claim @has_counts_of(old self)
 
   @comparison.priorities = priorities
 }
 
 pub fn Book.set_tariff(edit self, tariff: Tariff) {
   claim @comparison == Comparison { ..old @comparison, tariff } and @units == old @units
+  claim @has_counts_of(old self)
 
   @comparison.tariff = tariff
 }
@@ -161,6 +173,7 @@ pub fn Book.set_tariff(edit self, tariff: Tariff) {
 pub fn Book.set_units(edit self, units: Units) {
   // Units are labels, so nothing is converted.
   claim @units == units and @comparison == old @comparison
+  claim @has_counts_of(old self)
 
   @units = units
 }

@@ -1,6 +1,8 @@
-// The sheets that the page opens with. They're invented, and are chosen so that the lead passes
-// from the sturdiest to the cheapest as losses rise.
+// The sheets and hotels that the page opens with. They're invented, and are chosen so that the lead
+// passes from the sturdiest to the cheapest as losses rise.
 import ./cost { Tariff }
+import ./hotel { Hotel }
+import ./hotels { Hotels }
 import ./ranking { Comparison, Priorities }
 import ./sheet { Sheet }
 
@@ -49,4 +51,12 @@ pub const comparison = Comparison {
   ],
   tariff: Tariff { washing: 90, drying: 60 },
   priorities: Priorities { cost: 5, feel: 3, ironing: 2 },
+}
+
+pub fn hotel_counts() -> Hotels {
+  var listed = Hotels()
+  _ = listed.insert(Hotel { name: "The Grand", sent: 62_400, missing: 125 })
+  _ = listed.insert(Hotel { name: "Quayside Inn", sent: 31_200, missing: 156 })
+  _ = listed.insert(Hotel { name: "Airport Lodge", sent: 10_400, missing: 239 })
+  listed
 }
