@@ -82,6 +82,9 @@ dialog, .toast { background: var(--paper) }
   text-transform: uppercase;
 }
 
+/* A sheet's title in a table, beside its thread. */
+.sheet { padding-inline-start: 0.6rem; border-inline-start: 4px solid var(--thread); overflow-wrap: anywhere }
+
 /* A slider is a button that slides along a line of stitches. */
 input[type="range"] {
   --thumb: 1.6rem;

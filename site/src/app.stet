@@ -2,6 +2,7 @@ import widgets/dialog
 import widgets/toasts
 import widgets/tooltips
 import ./state
+import ./views/hotel_list { HotelList }
 import ./views/ledger { Ledger }
 import ./views/losses { Losses }
 import ./views/method { Method }
@@ -33,9 +34,10 @@ view Page() {
       <div class="paper"><section><Weighting/></section></div>
       <div class="paper"><section><Swatches/></section></div>
       <div class="paper"><section><Ledger/><Method/></section></div>
+      <div class="paper"><section><HotelList/></section></div>
     </main>
     <footer class="colophon">
-      "The sample sheets are invented. What you enter stays in this browser."
+      "The sample sheets and hotels are invented. What you enter stays in this browser."
     </footer>
     <dialog.ConfirmDialog/>
     <toasts.ToastList/>

@@ -1,6 +1,8 @@
 // A hotel's counts as the owner has entered them, and the loss rate that they give.
 import ./cost { Loss, total_loss }
 import ./display { rounded }
+import ./ranking { Comparison }
+import ./standings { Standing, winners_at, winning_positions, winning_titles }
 
 pub const max_hotels = 40
 pub const max_count = 9_999_999
@@ -35,4 +37,19 @@ pub fn Tally.loss(self) -> Loss {
   claim never panics
 
   rounded(total_loss * @missing, @sent)
+}
+
+// Returns the sheets to name beside a hotel.
+pub fn Hotel.winners(self, comparison: Comparison) -> List<Standing> {
+  claim if @tally() is some(tally) {
+    result.map(winner => Int(winner.at)) == winning_positions(comparison, tally.loss())
+      and result.map(winner => winner.title) == winning_titles(comparison, tally.loss())
+  } else {
+    result.is_empty()
+  }
+
+  claim never panics
+
+  tally = @tally() else return []
+  winners_at(comparison, tally.loss())
 }

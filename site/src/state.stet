@@ -2,7 +2,7 @@
 import storage
 import ./book { Book }
 import ./cost { Lot, Tariff }
-import ./entry { Figure }
+import ./entry { Count, Figure }
 import ./handover { Forecast }
 import ./ranking { Priorities }
 import ./samples
@@ -35,6 +35,8 @@ pub live forecast = Forecast(@comparison)
 pub live standings = standings_at(@comparison, @loss)
 pub live is_unweighted = @comparison.priorities.total() == 0
 pub live winners = winners_among(@standings, @comparison, @loss)
+pub live hotels = @book.hotels
+pub live overall = @hotels.overall()
 
 pub fn set_loss(rate: SliderLoss) { @saved_loss.set(rate) }
 
@@ -63,6 +65,12 @@ pub fn insert(sheet: Sheet, at: Size? = none) -> Bool {
 }
 
 pub fn remove(thread: Thread) -> (Sheet, Size)? { @saved_book.change(it => it.remove(thread)) }
+
+pub fn rename_hotel(id: Int, name: Str) { @saved_book.change(it => it.hotels.rename(id, name)) }
+
+pub fn enter_count(id: Int, count: Count, text: Str) {
+  @saved_book.change(it => it.hotels.enter_count(id, count, text, it.units.currency))
+}
 
 pub fn clear_sheets() {
   @saved_book.change(it => it.clear_sheets())

@@ -36,6 +36,7 @@ input {
 }
 
 label:hover input, input:focus { background: #fffdf6 }
+label:not(.blank) input:placeholder-shown { font-size: 1rem; padding-inline: 0 0.1rem }
 label.blank input { margin-inline: 0.2rem; background: #fbe7a6 }
 label input[aria-invalid="true"] { background: var(--destructive-soft); color: var(--destructive) }
 p { grid-column: 1 / -1; padding-top: 0.2rem; color: var(--destructive); font-size: 0.85rem }

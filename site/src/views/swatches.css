@@ -42,12 +42,13 @@ select {
   width: auto;
   height: auto;
   min-height: 0;
-  padding: 0.2rem 1rem 0 0.1rem;
+  padding: 0.2rem 0.85rem 0 0.1rem;
   border: 0;
   border-bottom: 1px dotted var(--rule);
   border-radius: 0;
   background-color: transparent;
-  background-position: right 0 top 60%;
+  background-position: right 5px top 60%, right 0 top 60%;
+  background-size: 5px 5px;
   box-shadow: none;
   color: var(--pen);
   font-size: 0.95rem;

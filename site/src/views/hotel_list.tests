@@ -1,0 +1,75 @@
+import test_tabs { BrowserTab, css, open_tab }
+
+with test_tabs
+
+const slider = "Sheets that vanish on each trip"
+
+fn findings(tab: BrowserTab) -> List<Text> {
+  tab.texts(css(".hotels .loss, .hotels .finding")).chunks(2).map(cells => cells.join(" | "))
+}
+
+test "each hotel has its rate and its winner, wherever the slider is" {
+  tab = open_tab("/")
+  tab.type(slider, each("5", "90"))
+  expect findings(tab)
+    == ["0.2% | Heritage Twill", "0.5% | Heritage Twill", "2.3% | Harbor Percale"]
+  expect tab.value("Sheets sent, The Grand") == "62,400"
+  expect tab.texts(css(".overall"))
+    == ["Your overall rate is 0.5%, with 520 missing of 104,000 sent."]
+}
+
+test "pressing a rate moves the slider, and typing a count doesn't" {
+  tab = open_tab("/")
+  tab.click("2.3%, Airport Lodge")
+  expect tab.value(slider) == "23"
+  tab.type("Sheets missing, Airport Lodge", "1040")
+  expect tab.value(slider) == "23"
+  tab.click("10.0%, Airport Lodge")
+  expect tab.value(slider) == "100"
+  tab.click("1.3%, your overall rate")
+  expect tab.value(slider) == "13"
+}
+
+test "a rate past the slider's end has its winner, but can't be pressed" {
+  tab = open_tab("/")
+  tab.type("Sheets missing, Airport Lodge", "1,643")
+  expect findings(tab)[2] == "15.8% | Everyday Muslin"
+  expect tab.texts(css(".hotels button.loss, .overall button")) == ["0.2%", "0.5%", "1.9%"]
+  tab.type("Sheets missing, Airport Lodge", "10,223")
+  expect tab.count(css(".overall button")) == 0
+  expect tab.texts(css(".overall")) == [
+    "Your overall rate is 10.1%, with 10,504 missing of 104,000 sent. The slider stops at 10.0%.",
+  ]
+}
+
+test "a hotel with more missing than sent counts for nothing until either is corrected" {
+  tab = open_tab("/")
+  tab.type("Sheets missing, Airport Lodge", "10,401")
+  if each(false, true) { tab.reload() }
+  expect findings(tab)[2] == "Incomplete | It doesn’t count, since more are missing than were sent."
+  expect tab.texts(css(".overall .loss")) == ["0.3%"]
+  tab.type("Sheets sent, Airport Lodge", "10401")
+  expect findings(tab)[2] == "100.0% | Everyday Muslin"
+}
+
+test "a count that's refused gets advice, and leaves its hotel incomplete" {
+  tab = open_tab("/")
+  for text in ["10,40", "10.400", "0", "$10400"] {
+    tab.type("Sheets sent, Airport Lodge", "10400")
+    tab.type("Sheets sent, Airport Lodge", text)
+    tab.press("tab")
+    expect tab.value("Sheets sent, Airport Lodge") == text
+    expect tab.texts(css(".field p"))
+      == ["Enter a whole number from 1 to 9,999,999, written like 1200 or 1,200."]
+    expect findings(tab)[2] == "Incomplete | It doesn’t count until you enter its sheets sent."
+  }
+}
+
+test "a name or a count keeps the cursor as it's typed a key at a time" {
+  tab = open_tab("/")
+  tab.type("Name of hotel 1", "")
+  for key in ["i", "n", "n", "tab"] { tab.press(key) }
+  tab.type("Sheets sent, inn", "")
+  for key in ["1", ",", "2", "5", "0"] { tab.press(key) }
+  expect tab.value("Sheets sent, inn") == "1,250" and findings(tab)[0] == "10.0% | Everyday Muslin"
+}
