@@ -4,6 +4,7 @@ import ./book { Book }
 import ./cost { Lot, Tariff }
 import ./entry { Count, Figure }
 import ./handover { Forecast }
+import ./hotel { Hotel }
 import ./ranking { Priorities }
 import ./samples
 import ./sheet { Sheet, Thread }
@@ -71,6 +72,12 @@ pub fn rename_hotel(id: Int, name: Str) { @saved_book.change(it => it.hotels.ren
 pub fn enter_count(id: Int, count: Count, text: Str) {
   @saved_book.change(it => it.hotels.enter_count(id, count, text, it.units.currency))
 }
+
+pub fn insert_hotel(hotel: Hotel, at: Size? = none) -> Int? {
+  @saved_book.change(it => it.hotels.insert(hotel, at: at))
+}
+
+pub fn remove_hotel(id: Int) -> (Hotel, Size)? { @saved_book.change(it => it.hotels.remove(id)) }
 
 pub fn clear_sheets() {
   @saved_book.change(it => it.clear_sheets())

@@ -5,6 +5,7 @@ import ../display
 import ../entry { Count }
 import ../hotel { Hotel, max_hotels }
 import ../state { slider_end }
+import ./hotel_buttons { AddHotel, RemoveHotel }
 import ./loss_button { LossButton }
 import ./number_field { NumberField }
 
@@ -20,6 +21,7 @@ pub view HotelList() {
     data_table.column("missing", Count.missing.label, width: 150, numeric: true, has_data: false),
     data_table.column("loss", "Loss rate", width: 110, numeric: true, has_data: false),
     data_table.column("winners", "Wins at that rate", has_data: false),
+    data_table.actions_column("Remove"),
   ]
   live table = data_table.table(
     List.filled_by(state.hotels.all.size, at => Line {
@@ -41,6 +43,7 @@ pub view HotelList() {
     label="Your hotels’ counts"
     empty="No hotel is listed yet."
     class="hotels in-pane"
+    tabindex="-1"
     key={state.edition}
   >
     view cell(line, field) {
@@ -49,11 +52,12 @@ pub view HotelList() {
         "sent" => <CountField line={line} count={:sent}/>
         "missing" => <CountField line={line} count={:missing}/>
         "loss" => <HotelLoss line={line}/>
-        else => <Finding hotel={line.hotel}/>
+        "winners" => <Finding hotel={line.hotel}/>
+        else => <RemoveHotel id={line.hotel.id} title={line.title}/>
       }
     }
   </data_table.Table>
-  <footer><Overall/></footer>
+  <footer><Overall/><AddHotel/></footer>
 }
 
 view NameField(line: Line) {
