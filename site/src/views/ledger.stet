@@ -7,7 +7,7 @@ import ../entry { rate_scale }
 import ../sheet { Thread }
 import ../standings { Standing }
 import ../state
-import ./number_field { NumberField }
+import ./number_field { RequiredField }
 import ./unit_picker { UnitPicker }
 
 data Line {
@@ -87,27 +87,13 @@ view Rates() {
   </div>
 }
 
-// A rate counts at each key, since a reload or a finger on the slider never finishes the edit. It
-// can't be missing, so text that's refused brings back the rate from before the edit. Otherwise
-// "150" would leave behind the 15 that was typed on the way.
 view RateField(label: Str, rate: Rate, on.set: Rate) {
-  var before_edit: Rate? = none
-
-  fn enter(text: Str) {
-    fallback = @before_edit else rate
-    @before_edit = fallback
-    on.set(rate_scale.read(text, state.currency) else fallback)
-  }
-
-  <NumberField
+  <RequiredField
     label={label}
-    full_label={label}
     scale={rate_scale}
     units={rate}
     currency={state.currency}
     suffix="per {state.book.units.weight.name}"
-    is_required={true}
-    on.type={enter(value)}
-    on.finish={@before_edit = none}
+    on.set={on.set(value)}
   />
 }
