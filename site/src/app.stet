@@ -6,6 +6,7 @@ import ./views/hotel_list { HotelList }
 import ./views/ledger { Ledger }
 import ./views/losses { Losses }
 import ./views/method { Method }
+import ./views/order_form { OrderForm }
 import ./views/race { Race }
 import ./views/swatches { Swatches }
 import ./views/weighting { Weighting }
@@ -35,6 +36,7 @@ view Page() {
       <div class="paper"><section><Swatches/></section></div>
       <div class="paper"><section><Ledger/><Method/></section></div>
       <div class="paper"><section><HotelList/></section></div>
+      <div class="paper"><section><OrderForm/></section></div>
     </main>
     <footer class="colophon">
       "The sample sheets and hotels are invented. What you enter stays in this browser."

@@ -3,6 +3,7 @@ import json { Json }
 import ./cost { Lot, Tariff }
 import ./entry { Figure, case_scale }
 import ./hotels { Hotels }
+import ./order { Weeks }
 import ./ranking { Comparison, Priorities }
 import ./samples
 import ./sheet { Sheet, Thread }
@@ -13,6 +14,7 @@ pub type Book {
   pub readonly comparison: Comparison,
   pub readonly units: Units = Units {},
   pub hotels: Hotels = Hotels(),
+  pub weeks: Weeks = Weeks {},
 }
   // allow(slow-guard): With five threads, a repeat turns up by the sixth sheet.
   claim every later, sheet in @comparison.sheets {
@@ -32,7 +34,7 @@ spec fn Book.has_settings_of(self, other: Book) -> Bool {
     and @comparison == Comparison { ..other.comparison, sheets: @comparison.sheets }
 }
 
-spec fn Book.has_counts_of(self, other: Book) -> Bool { @hotels == other.hotels }
+spec fn Book.has_counts_of(self, other: Book) -> Bool { @hotels == other.hotels and @weeks == other.weeks }
 
 fn Book.find(self, thread: Thread) -> Size? {
   @comparison.sheets.find_where(sheet => sheet.thread == thread)

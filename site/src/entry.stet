@@ -3,6 +3,7 @@ import unicode
 import ./cost { max_price, max_rate, max_washes, max_weight }
 import ./display
 import ./hotel { Hotel, max_count }
+import ./order { max_weeks }
 import ./sheet { Sheet, max_case_size, top_mark }
 import ./units { Currency }
 
@@ -76,6 +77,7 @@ pub fn Scale.advice(self, text: Str, currency: Currency) -> Text {
 
 pub const rate_scale = Scale { places: 3, most: max_rate, is_money: true }
 pub const case_scale = Scale { places: 0, most: max_case_size }
+pub const weeks_scale = Scale { places: 0, most: max_weeks }
 
 pub table Figure | label: Str        | scale: Scale {
   price          | "Price"           | Scale { places: 2, most: max_price, is_money: true }

@@ -1,4 +1,5 @@
 // How many of each sheet to order from the mill, and what they cost.
+import fields
 import ./cost { Cloth, Loss, Tariff, expected_uses, million }
 import ./display { rounded }
 import ./hotel { Tally, max_count, max_hotels }
@@ -83,6 +84,8 @@ pub fn Order.new(
 }
 
 pub data SheetOrder { key thread: Thread, title: Text, order: Order }
+
+pub SheetOrder is fields.Fields
 
 // Returns the order for each of some sheets, such as the winners.
 pub fn orders_for(

@@ -5,6 +5,7 @@ import ./cost { Lot, Tariff }
 import ./entry { Count, Figure }
 import ./handover { Forecast }
 import ./hotel { Hotel }
+import ./order { WeekCount, uses_to_cover }
 import ./ranking { Priorities }
 import ./samples
 import ./sheet { Sheet, Thread }
@@ -38,6 +39,7 @@ pub live is_unweighted = @comparison.priorities.total() == 0
 pub live winners = winners_among(@standings, @comparison, @loss)
 pub live hotels = @book.hotels
 pub live overall = @hotels.overall()
+pub live demand = @overall.map(tally => uses_to_cover(tally, @book.weeks))
 
 pub fn set_loss(rate: SliderLoss) { @saved_loss.set(rate) }
 
@@ -78,6 +80,10 @@ pub fn insert_hotel(hotel: Hotel, at: Size? = none) -> Int? {
 }
 
 pub fn remove_hotel(id: Int) -> (Hotel, Size)? { @saved_book.change(it => it.hotels.remove(id)) }
+
+pub fn set_weeks_counted(weeks: WeekCount) { @saved_book.change(it => it.weeks.counted = weeks) }
+
+pub fn set_weeks_to_last(weeks: WeekCount) { @saved_book.change(it => it.weeks.to_last = weeks) }
 
 pub fn clear_sheets() {
   @saved_book.change(it => it.clear_sheets())

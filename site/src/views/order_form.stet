@@ -1,0 +1,81 @@
+// What to order from the mill, and the weeks that it's worked out from.
+import extra/data_table
+import ../display
+import ../entry { weeks_scale }
+import ../order { SheetOrder, orders_for }
+import ../standings { Standing }
+import ../state
+import ./number_field { RequiredField }
+
+fn orders_of(standings: [Standing]) -> List<SheetOrder> {
+  uses = state.demand else return []
+  orders_for(standings, state.comparison, state.loss, uses)
+}
+
+pub view OrderForm() {
+  <header class="leaf-heading">
+    <h2>"The order"</h2>
+    <p>"It replaces what wears out or vanishes, and doesn’t buy a first stock."</p>
+  </header>
+  <div class="weeks" key={state.edition}>
+    <WeeksField
+      label="Your counts cover"
+      weeks={state.book.weeks.counted}
+      on.set={state.set_weeks_counted(value)}
+    />
+    <WeeksField
+      label="The order must last"
+      weeks={state.book.weeks.to_last}
+      on.set={state.set_weeks_to_last(value)}
+    />
+    if state.demand is some(uses) {
+      <p class="demand">
+        <strong>{uses.with_noun("use")}</strong>
+        " to cover, at {display.percent(state.loss)} lost"
+      </p>
+    }
+  </div>
+  <EveryOrder/>
+}
+
+view WeeksField(label: Str, weeks: Int, on.set: Int) {
+  <RequiredField
+    label={label}
+    scale={weeks_scale}
+    units={weeks}
+    currency={state.currency}
+    suffix={if weeks == 1 { "week" } else { "weeks" }}
+    on.set={on.set(value)}
+  />
+}
+
+view EveryOrder() {
+  live columns = [
+    data_table.column("title", "Sheet", cell_class: "wrap"),
+    data_table.column("order.needed", "Sheets needed"),
+    data_table.column("order.cases", "Cases"),
+    data_table.column("order.bought", "Sheets bought"),
+    data_table.column("order.bill", "The mill’s bill"),
+    data_table.column("order.running_cost", "Running cost"),
+  ]
+  live lines = orders_of(state.standings)
+  live table = data_table.table(@lines, line => line.thread.name, @columns)
+
+  if @lines.is_empty() { return }
+  <data_table.Table table={@table} label="Each sheet’s order" class="orders in-pane">
+    view cell(line, field) {
+      match field {
+        "title" => <span class="sheet thread-{line.thread.name}">{line.title}</span>
+        "order.needed" => "{line.order.needed.with_commas()}"
+        "order.cases" => "{line.order.cases?.with_commas() else "sold singly"}"
+        "order.bought" => "{line.order.bought.with_commas()}"
+        "order.bill" => <strong>{display.money(line.order.bill, state.currency)}</strong>
+        else => "{state.currency.sign}{line.order.running_cost.with_commas()}"
+      }
+    }
+  </data_table.Table>
+  <p class="footnote">
+    "The running cost is the uses times the cost per use. It covers washing, drying and the "
+    "sheets that are used up, so don’t add the mill’s bill to it."
+  </p>
+}
