@@ -1,7 +1,8 @@
-// The sentences under the winner.
+// The sentences under the winner, and the one that gives its order.
 import ./cost { Loss, cents_per_thousand }
 import ./display
 import ./handover { Forecast }
+import ./order { SheetOrder }
 import ./ranking { Comparison }
 import ./standings { Standing, winners_at, winning_titles }
 import ./units { Currency }
@@ -77,4 +78,16 @@ pub fn premium(winner: Standing, standings: [Standing], currency: Currency) -> T
   extra = cents_per_thousand(winner.cost) - cents_per_thousand(cheapest.cost)
   amount = if extra == 0 { "a trifle" } else { display.money(extra, currency) }
   "It costs {amount} more for each 1,000 uses than {cheapest.title}, the cheapest."
+}
+
+// Gives the winners' orders, of which the owner only needs one.
+pub fn recommendation(choices: [SheetOrder], currency: Currency) -> Text {
+  "Order {choices.map(choice => order_in_words(choice, currency)).join("; or ")}."
+}
+
+fn order_in_words(choice: SheetOrder, currency: Currency) -> Text {
+  sheets = choice.order.bought.with_noun("sheet")
+  bill = display.money(choice.order.bill, currency)
+  cases = choice.order.cases else return "{sheets} of {choice.title}, for {bill}"
+  "{cases.with_noun("case")} of {choice.title}: {sheets}, for {bill}"
 }

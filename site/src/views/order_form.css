@@ -3,5 +3,10 @@
 .demand { color: var(--muted-foreground); font-size: 0.95rem }
 .demand strong { color: var(--foreground); font-size: 1.3rem; font-weight: normal }
 
+/* The sentence is on a slip that's pasted into the book. */
+.slip { display: grid; gap: 0.5rem; margin: 0.3rem 0; padding: 1rem clamp(0.75rem, 2vw, 1.4rem); background: #fffdf6; box-shadow: 0 1px 3px #0005; overflow-wrap: anywhere }
+.recommendation { font-size: clamp(1.1rem, 4.5vw, 1.4rem) }
+.short { color: var(--destructive) }
+
 .orders, .orders :global(:is(table, thead, tbody, tr, th, td)) { background: none }
 .footnote { color: var(--muted-foreground); font-size: 0.95rem; font-style: italic }

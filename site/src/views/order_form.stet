@@ -1,10 +1,13 @@
 // What to order from the mill, and the weeks that it's worked out from.
 import extra/data_table
+import ../cost { Loss }
 import ../display
 import ../entry { weeks_scale }
 import ../order { SheetOrder, orders_for }
 import ../standings { Standing }
-import ../state
+import ../state { slider_end }
+import ../verdict
+import ./loss_button { LossButton }
 import ./number_field { RequiredField }
 
 fn orders_of(standings: [Standing]) -> List<SheetOrder> {
@@ -35,7 +38,43 @@ pub view OrderForm() {
       </p>
     }
   </div>
+  <div class="slip" tabindex="-1">
+    <Recommendation/>
+    if state.overall is some(tally) and tally.loss() != state.loss {
+      <Mismatch overall={tally.loss()}/>
+    }
+  </div>
   <EveryOrder/>
+}
+
+view Recommendation() {
+  live choices = orders_of(state.winners)
+
+  <p class="recommendation">
+    if @choices.is_empty() {
+      "There’s no order to recommend yet. It needs {display.series(what_is_lacking())}."
+    } else {
+      {verdict.recommendation(@choices, state.currency)}
+    }
+  </p>
+}
+
+fn what_is_lacking() -> List<Text> {
+  var lacking = List<Text>()
+  if state.overall is none { lacking.push("a hotel’s counts") }
+  if state.standings.is_empty() { lacking.push("a complete sheet") }
+  if state.is_unweighted { lacking.push("some weight on cost, feel or ironing") }
+  lacking
+}
+
+view Mismatch(overall: Loss) {
+  <p class="mismatch" class.short={overall > state.loss}>
+    if overall > state.loss { <strong>"The order may fall short. "</strong> }
+    "The slider is at {display.percent(state.loss)}, but your overall rate is "
+    <LossButton rate={overall} name="order at your overall rate"/>
+    "."
+    if overall > slider_end { " The slider stops at {display.percent(slider_end)}." }
+  </p>
 }
 
 view WeeksField(label: Str, weeks: Int, on.set: Int) {

@@ -6,6 +6,8 @@ const slider = "Sheets that vanish on each trip"
 const counted = "Your counts cover"
 const to_last = "The order must last"
 
+const twill_sentence = "Order 56 cases of Heritage Twill: 1,344 sheets, for $18,144.00."
+
 const sample_orders: List<Text> = [
   "Heritage Twill | 1,338 | 56 | 1,344 | $18,144.00 | $72,653",
   "Harbor Percale | 2,454 | 69 | 2,484 | $22,852.80 | $70,934",
@@ -17,6 +19,8 @@ fn orders(tab: BrowserTab) -> List<Text> {
 }
 
 fn uses_shown(tab: BrowserTab) -> Text { tab.texts(css(".demand strong")).join("") }
+
+fn slip(tab: BrowserTab) -> List<Text> { tab.texts(css(".slip p")) }
 
 fn open_with_one_hotel(sent: Str) -> BrowserTab {
   tab = open_tab("/")
@@ -31,7 +35,9 @@ test "each complete sample has its order, in the book's currency" {
   tab = open_tab("/")
   expect tab.texts(css(".demand")) == ["208,000 uses to cover, at 0.5% lost"]
   expect orders(tab) == sample_orders
+  expect slip(tab) == [twill_sentence]
   tab.type("Currency", "€")
+  expect slip(tab) == [twill_sentence.replace("$", "€")]
   expect orders(tab) == sample_orders.map(line => line.replace("$", "€"))
 }
 
@@ -59,8 +65,10 @@ test "one more sheet sent can take another case" {
   tab = open_with_one_hotel("7,200")
   tab.type(to_last, "13")
   expect orders(tab)[0] == "Heritage Twill | 24 | 1 | 24 | $324.00 | $2,214"
+  expect slip(tab) == ["Order 1 case of Heritage Twill: 24 sheets, for $324.00."]
   tab.type("Sheets sent, The Grand", "7,201")
   expect orders(tab)[0] == "Heritage Twill | 25 | 2 | 48 | $648.00 | $2,214"
+  expect slip(tab) == ["Order 2 cases of Heritage Twill: 48 sheets, for $648.00."]
   tab.type(to_last, "4")
   expect uses_shown(tab) == "2,216 uses"
 }
@@ -88,4 +96,83 @@ test "while weeks are blank or refused, the number from before the edit stands" 
 
   tab.reload()
   expect tab.value(field) == "{sample}"
+}
+
+test "a winner that's sold singly has no cases in its sentence" {
+  tab = open_tab("/")
+  tab.type("Sheets in a case, Heritage Twill", each("", "two dozen"))
+  expect slip(tab) == ["Order 1,338 sheets of Heritage Twill, for $18,063.00."]
+}
+
+test "a higher overall rate leaves the order alone, with a warning until it's pressed" {
+  tab = open_tab("/")
+  tab.type("Sheets missing, Airport Lodge", "1,643")
+  expect tab.value(slider) == "5" and orders(tab) == sample_orders
+  expect slip(tab) == [
+    twill_sentence,
+    "The order may fall short. The slider is at 0.5%, but your overall rate is 1.9%.",
+  ]
+  tab.click(each("1.9%, your overall rate", "1.9%, order at your overall rate"))
+  expect slip(tab) == ["Order 125 cases of Harbor Percale: 4,500 sheets, for $41,400.00."]
+  expect orders(tab)[0] == "Harbor Percale | 4,498 | 125 | 4,500 | $41,400.00 | $89,734"
+}
+
+test "a lower overall rate is given without a warning" {
+  tab = open_tab("/")
+  tab.type(slider, "6")
+  expect slip(tab)[1] == "The slider is at 0.6%, but your overall rate is 0.5%."
+}
+
+test "an overall rate that the slider can't reach keeps its warning" {
+  tab = open_tab("/")
+  tab.type("Sheets missing, The Grand", "20,405")
+  tab.type(slider, "100")
+  expect slip(tab)[1]
+    == "The order may fall short. The slider is at 10.0%, but your overall rate is 20.0%. The slider stops at 10.0%."
+}
+
+test "joint winners are both named beside a hotel, and are offered as alternatives" {
+  (indigo, plum) = ("Heritage Twill (indigo)", "Heritage Twill (plum)")
+  tab = open_tab("/")
+  tab.click("Add a sheet")
+  tab.type("Name of the plum sheet", "Heritage Twill")
+  figures = [
+    ("Price", "162"), ("Each or a dozen", "a dozen"), ("Weight", "1.75"),
+    ("Washes survived", "300"), ("Feel", "9"), ("Ease of ironing", "8"), ("Sheets in a case", "60"),
+  ]
+  for (label, text) in figures { tab.type("{label}, {plum}", text) }
+  expect tab.texts(css(".finding"))[0] == "{indigo} and {plum}"
+  expect slip(tab) == [
+    "Order 56 cases of {indigo}: 1,344 sheets, for $18,144.00; "
+      + "or 23 cases of {plum}: 1,380 sheets, for $18,630.00.",
+  ]
+
+  for thing in ["cost per use", "feel", "ease of ironing"] {
+    tab.type("Weight given to {thing}", "0")
+  }
+
+  expect tab.texts(css(".hotels .loss")) == ["0.2%", "0.5%", "2.3%"]
+  expect tab.texts(css(".finding")) == List.filled(3, Text("No winner yet"))
+  expect orders(tab)
+    == sample_orders.map(line => line.replace("Heritage Twill", indigo))
+      + ["{plum} | 1,338 | 23 | 1,380 | $18,630.00 | $72,653"]
+  expect slip(tab)
+    == ["There’s no order to recommend yet. It needs some weight on cost, feel or ironing."]
+}
+
+test "with no complete sheet or hotel, the order says all that it lacks" {
+  tab = open_tab("/")
+  for name in ["Heritage Twill", "Harbor Percale", "Everyday Muslin"] {
+    tab.type("Feel, {name}", "")
+  }
+
+  for name in ["The Grand", "Quayside Inn", "Airport Lodge"] {
+    tab.type("Sheets missing, {name}", "")
+  }
+
+  expect slip(tab)
+    == ["There’s no order to recommend yet. It needs a hotel’s counts and a complete sheet."]
+  tab.type("Feel, Heritage Twill", "9")
+  expect slip(tab) == ["There’s no order to recommend yet. It needs a hotel’s counts."]
+  expect uses_shown(tab) == "" and orders(tab).is_empty()
 }
