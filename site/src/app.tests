@@ -139,3 +139,60 @@ test "a book that an earlier release saved opens with its figures unchanged" {
   expect labels.map(label => tab.value("{label}, Twill")) == ["11.25", "1.75", "300", "9", "8"]
   expect tab.texts(css(".race .cost")) == ["€0.335 a use"]
 }
+
+test "a book from before there were orders has its old scores, and none of the samples' hotels" {
+  saved = `{"comparison":{"sheets":[`
+    + `{"thread":"indigo","name":"Twill","price":1350,"weight":1750,"washes":300,"feel":9,"ironing":8},`
+    + `{"thread":"moss","name":"Muslin","price":590,"weight":1350,"washes":50,"feel":5,"ironing":5}`
+    + `],"tariff":{"washing":90,"drying":60},"priorities":{"cost":5,"feel":3,"ironing":2}},`
+    + `"units":{"currency":"dollars","weight":"lb"}}`
+  tab = open_tab("/")
+  tab.store(:local, "book", saved)
+  tab.reload()
+  expect tab.texts(css(".race .score")) == ["91.6", "75.0"]
+  added = [
+    "Each or a dozen, Twill",
+    "Sheets in a case, Twill",
+    "Your counts cover",
+    "The order must last",
+  ]
+  expect added.map(field => tab.value(field)) == ["each", "", "13", "26"]
+  expect tab.is_visible("No hotel is listed yet.")
+  expect tab.is_visible("There’s no order to recommend yet. It needs a hotel’s counts.")
+}
+
+test "two tabs keep each other's hotels, quotes and weeks, and so does a reload" {
+  (first, second) = (open_tab("/"), open_tab("/"))
+  for (field, text) in [("Sheets sent, The Grand", "1,250"), ("The order must last", "52")] {
+    first.type(field, "oops")
+    second.type(field, text)
+    expect first.value(field) == text
+  }
+
+  first.click("Remove Airport Lodge")
+  second.click("Add a hotel")
+  first.click("Undo")
+  second.type("Name of hotel 4", "Seaview")
+  first.type("Your counts cover", "4")
+  second.type("Each or a dozen, Heritage Twill", "a dozen")
+  first.type("Sheets in a case, Heritage Twill", "100")
+  second.reload()
+  for tab in [first, second] {
+    expect tab.texts(css(".hotels .loss")) == ["10.0%", "0.5%", "2.3%", "Incomplete"]
+    expect tab.value("Name of hotel 4") == "Seaview"
+
+    // 42,850 × 52 ÷ 4 uses over 155.5 trips is 3,586 sheets, at $1.125 each.
+    expect tab.is_visible("Order 36 cases of Heritage Twill: 3,600 sheets, for $4,050.00.")
+  }
+}
+
+test "saved hotels or weeks that break a rule are set aside too" {
+  tab = open_tab("/")
+  tab.type("Name of hotel 1", "Seaview")
+  saved = tab.stored(:local, "book") else ""
+  (good, bad) =
+    each((`"id":2`, `"id":1`), (`"sent":62400`, `"sent":0`), (`"counted":13`, `"counted":0`))
+  tab.store(:local, "book", saved.replace(good, bad))
+  tab.reload()
+  expect tab.is_visible(unreadable) and tab.value("Name of hotel 1") == "The Grand"
+}

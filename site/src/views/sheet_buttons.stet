@@ -47,7 +47,7 @@ pub view RemoveSheet(thread: Thread, title: Str) {
 action start_afresh() {
   skip if running
 
-  detail = "Your weights and your rates for washing and drying will be kept."
+  detail = "Your hotels, weeks, weights and rates for washing and drying will be kept."
   if await dialog.confirm(
     "Clear all the sheets?",
     detail: detail,
@@ -61,7 +61,8 @@ action start_afresh() {
 action bring_back_samples() {
   skip if running
 
-  detail = "The samples will take the place of your sheets, weights, rates and units."
+  detail =
+    "The samples will take the place of your sheets, hotels, weeks, weights, rates and units."
   if await dialog.confirm(
     "Go back to the samples?",
     detail: detail,

@@ -77,3 +77,29 @@ test "backing out of restoring the samples keeps what was entered" {
   tab.reload()
   expect tab.value("Price, Heritage Twill") == "11.00"
 }
+
+test "starting afresh keeps the hotels and weeks, and the samples replace them" {
+  weeks = ["Your counts cover", "The order must last"]
+  tab = open_tab("/")
+  for field in weeks { tab.type(field, "8") }
+  tab.click("Start afresh")
+  expect tab.is_visible(
+    "Your hotels, weeks, weights and rates for washing and drying will be kept."
+  )
+  tab.click("Clear them")
+  expect weeks.map(field => tab.value(field)) == ["8", "8"]
+  expect tab.texts(css(".hotels .loss")) == ["0.2%", "0.5%", "2.3%"]
+  expect tab.texts(css(".finding")) == List.filled(3, Text("No winner yet"))
+  expect tab.is_visible("There’s no order to recommend yet. It needs a complete sheet.")
+
+  tab.click("Add a hotel")
+  for field in ["Sheets sent, The Grand", weeks[0]] { tab.type(field, "oops") }
+  tab.click("Restore the samples")
+  expect tab.is_visible(
+    "The samples will take the place of your sheets, hotels, weeks, weights, rates and units."
+  )
+  tab.click("Replace mine")
+  expect weeks.map(field => tab.value(field)) == ["13", "26"]
+  expect tab.texts(css(".hotels .loss")) == ["0.2%", "0.5%", "2.3%"]
+  expect tab.value("Sheets sent, The Grand") == "62,400"
+}
