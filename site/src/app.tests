@@ -1,4 +1,10 @@
+import json
 import test_tabs { css, open_tab }
+import ./book { Book }
+import ./cost { Tariff }
+import ./hotel { Hotel }
+import ./hotels { Hotels }
+import ./sheet { Sheet, Thread }
 
 with test_tabs
 
@@ -195,4 +201,53 @@ test "saved hotels or weeks that break a rule are set aside too" {
   tab.store(:local, "book", saved.replace(good, bad))
   tab.reload()
   expect tab.is_visible(unreadable) and tab.value("Name of hotel 1") == "The Grand"
+}
+
+fn largest_book() -> Book {
+  var largest = Book.of_samples()
+  largest.set_tariff(Tariff { washing: 20_000, drying: 20_000 })
+  for thread in Thread.all {
+    _ = largest.remove(thread)
+    _ = largest.insert(Sheet {
+      thread,
+      name: "Heritage Twill",
+      price: 99_999,
+      weight: 20_000,
+      washes: 1,
+      feel: 10,
+      ironing: 10,
+      case_size: 1,
+    })
+  }
+
+  largest.hotels = Hotels()
+  for i in 0..40 {
+    _ = largest.hotels.insert(Hotel { sent: 9_999_999, missing: 9_999_999 - i })
+  }
+
+  largest.weeks.counted = 1
+  largest.weeks.to_last = 104
+  largest
+}
+
+test "with 40 hotels and every figure at its limit, the order is exact and no figure is cut off" {
+  set_time_limit(120s)
+
+  tab = open_tab("/")
+  tab.store(:local, "book", json.encode(largest_book()))
+  all = "41,599,995,840"
+  expect tab.texts(css(".demand strong")) == ["{all} uses"]
+  expect tab.texts(css(".orders tbody td"))[1..6]
+    == [all, all, all, "$41,599,579,840,041.60", "$74,879,576,512,042"]
+  for width in [320, 390, 860, 880, 900, 1024, 1280] {
+    tab.resize(width, 800)
+    boxes = [
+      css("html"),
+      css(".hotels"),
+      css(".orders"),
+      "Sheets sent, Hotel 40",
+      "Price, Heritage Twill (plum)",
+    ]
+    expect (width, boxes.filter(box => tab.overflows_horizontally(box))) == (width, [])
+  }
 }

@@ -1,10 +1,10 @@
-.hotels, .hotels :global(:is(table, thead, tbody, tr, th, td)) { background: none }
+.hotels, .hotels :global(:is(table, thead, tbody, tr, th, td)) { --row-background: transparent; background: none }
 .hotels :global(td) { vertical-align: baseline; white-space: normal }
 
 /* The table gives a count its label and its ruled line, and says which side it goes on. */
 .hotels :global(.field label) { display: block; border: 0 }
 .hotels :global(.field .label) { display: none }
-.hotels :global(.field label input) { display: inline-block; min-width: 4rem; max-width: 100%; margin: -0.25rem -0.25rem 0; text-align: inherit }
+.hotels :global(.field label input) { display: inline-block; min-width: 4rem; max-width: 100%; margin: -0.25rem -0.25rem 0.15rem; text-align: inherit }
 
 .name {
   width: 100%;
