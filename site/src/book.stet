@@ -34,7 +34,9 @@ spec fn Book.has_settings_of(self, other: Book) -> Bool {
     and @comparison == Comparison { ..other.comparison, sheets: @comparison.sheets }
 }
 
-spec fn Book.has_counts_of(self, other: Book) -> Bool { @hotels == other.hotels and @weeks == other.weeks }
+spec fn Book.has_counts_of(self, other: Book) -> Bool {
+  @hotels == other.hotels and @weeks == other.weeks
+}
 
 fn Book.find(self, thread: Thread) -> Size? {
   @comparison.sheets.find_where(sheet => sheet.thread == thread)

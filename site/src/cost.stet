@@ -74,6 +74,11 @@ fn purchase_cost(price: Price, lot: Lot, uses: Uses) -> Int {
   price * (million / 100) * million / (lot.sheets * uses)
 }
 
+pub proof fn twelve_for_twelve_times_the_price(one: Price, twelve: Price, uses: Uses) {
+  require twelve == 12 * one
+  claim purchase_cost(twelve, :dozen, uses) == purchase_cost(one, :each, uses)
+}
+
 fn laundering_cost(weight: Weight, tariff: Tariff) -> Int {
   weight * (tariff.washing + tariff.drying)
 }
@@ -147,7 +152,7 @@ pub fn Cloth.bill(self, tariff: Tariff, loss: Loss) -> Bill {
   Bill { wear: without_losses - laundering, losses: total - without_losses, laundering, total }
 }
 
-proof fn losses_shorten_life(washes: Int, low: Loss, high: Loss) {
+pub proof fn losses_shorten_life(washes: Int, low: Loss, high: Loss) {
   require low <= high
   claim million <= uses_left(washes, high) <= uses_left(washes, low)
 

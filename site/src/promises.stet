@@ -1,14 +1,21 @@
-// The promises about the ranking as a whole. Nothing here runs.
-import ./cost { Loss }
+// The promises about the ranking and the order as a whole. Nothing here runs.
+import ./cost {
+  Cloth, Loss, Tariff, expected_uses, losses_shorten_life, million,
+  twelve_for_twelve_times_the_price,
+}
 import ./doublings { a_dearer_cost_has_more_doublings }
+import ./hotel { Hotel }
+import ./hotels { Hotels }
+import ./order { Demand, Order }
 import ./ranking { Comparison, Priorities, full_marks, lowest, outscores }
-import ./sheet { Sheet }
+import ./sheet { CaseSize, Sheet }
 import ./standings { winners_at, wins }
 
 // Whether two sheets differ only in things that are weighted at zero.
 spec fn are_alike(a: Sheet, b: Sheet, priorities: Priorities) -> Bool {
   a.has_gap() == b.has_gap()
-    and (priorities.cost == 0 or (a.price, a.lot, a.weight, a.washes) == (b.price, b.lot, b.weight, b.washes))
+    and (priorities.cost == 0
+      or (a.price, a.lot, a.weight, a.washes) == (b.price, b.lot, b.weight, b.washes))
     and (priorities.feel == 0 or a.feel == b.feel)
     and (priorities.ironing == 0 or a.ironing == b.ironing)
 }
@@ -201,4 +208,100 @@ pub proof fn on_cost_alone_the_cheapest_wins(comparison: Comparison, loss: Loss)
       if least < winner.cost { a_dearer_cost_has_more_doublings(least, winner.cost) }
     }
   }
+}
+
+pub proof fn losses_never_make_an_order_smaller(
+  cloth: Cloth,
+  case_size: CaseSize?,
+  tariff: Tariff,
+  low: Loss,
+  high: Loss,
+  uses: Demand,
+) {
+  spec less = Order(cloth, case_size, tariff, low, uses)
+  spec more = Order(cloth, case_size, tariff, high, uses)
+
+  require low <= high
+
+  claim less.needed <= more.needed and less.bought <= more.bought
+  claim (less.cases else 0) <= (more.cases else 0) and less.bill <= more.bill
+
+  losses_shorten_life(cloth.washes, low, high)
+
+  // The sheets that are enough at the higher rate are enough at the lower one.
+  prove more.needed * expected_uses(cloth.washes, low) >= uses * million
+  prove less.needed <= more.needed
+}
+
+spec fn counts_in(all: [Hotel]) -> (Int, Int) {
+  complete = all.filter(hotel => hotel.is_complete())
+  (complete.sum(hotel => hotel.sent else 0), complete.sum(hotel => hotel.missing else 0))
+}
+
+proof fn a_line_adds_its_own_counts(all: [Hotel], at: Size) {
+  require at < all.size and all[at].is_complete()
+  claim counts_in(all).0 == counts_in(all.without(at)).0 + (all[at].sent else 0)
+  claim counts_in(all).1 == counts_in(all.without(at)).1 + (all[at].missing else 0)
+}
+
+// The two lines may be anywhere in the list. The overall rate and the uses to cover are worked out
+// from the overall tally, and from nothing else about the hotels.
+pub proof fn splitting_a_hotel_changes_no_total(
+  whole: Hotels,
+  at: Size,
+  split: Hotels,
+  first: Size,
+  second: Size,
+) {
+  require at < whole.all.size and first < second < split.all.size
+  require whole.all.without(at) == split.all.without(second).without(first)
+  require whole.all[at].tally() is some(both)
+    and split.all[first].tally() is some(one)
+    and split.all[second].tally() is some(other)
+    and both.sent == one.sent + other.sent
+    and both.missing == one.missing + other.missing
+
+  claim split.overall() == whole.overall()
+
+  a_line_adds_its_own_counts(whole.all, at)
+  a_line_adds_its_own_counts(split.all, second)
+  a_line_adds_its_own_counts(split.all.without(second), first)
+}
+
+pub proof fn a_dozen_at_twelve_times_the_price_is_the_same(
+  single: Cloth,
+  dozen: Cloth,
+  case_size: CaseSize?,
+  tariff: Tariff,
+  loss: Loss,
+  uses: Demand,
+) {
+  require single.lot is :each and dozen.lot is :dozen and dozen.price == 12 * single.price
+  require single.weight == dozen.weight and single.washes == dozen.washes
+  claim dozen.cost_per_use(tariff, loss) == single.cost_per_use(tariff, loss)
+  claim dozen.bill(tariff, loss) == single.bill(tariff, loss)
+  claim Order(dozen, case_size, tariff, loss, uses) == Order(single, case_size, tariff, loss, uses)
+
+  twelve_for_twelve_times_the_price(single.price, dozen.price, expected_uses(single.washes, loss))
+  twelve_for_twelve_times_the_price(single.price, dozen.price, expected_uses(single.washes, 0))
+}
+
+// Whether `b` is `a` in a case of any size, and perhaps by the dozen at twelve times the price.
+spec fn is_requoted(a: Sheet, b: Sheet) -> Bool {
+  b == Sheet { ..a, price: b.price, lot: b.lot, case_size: b.case_size }
+    and ((b.price, b.lot) == (a.price, a.lot)
+      or (a.lot is :each
+        and b.lot is :dozen
+        and a.price is some(one)
+        and b.price is some(twelve)
+        and twelve == 12 * one))
+}
+
+// Hotels and weeks need no such promise, since a Comparison doesn't have them.
+pub proof fn dozens_and_cases_change_no_rank(a: Comparison, b: Comparison, loss: Loss) {
+  require a.priorities == b.priorities and a.tariff == b.tariff and a.sheets.size == b.sheets.size
+  require every at, sheet in a.sheets { is_requoted(sheet, b.sheets[at]) }
+  claim a.costs(loss) == b.costs(loss)
+  claim a.scores(loss) == b.scores(loss)
+  claim a.places(loss) == b.places(loss)
 }

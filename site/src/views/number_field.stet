@@ -69,7 +69,14 @@ pub view NumberField(
 // A number that can't be missing. It counts at each key, since a reload or a finger on the slider
 // never finishes the edit. Text that's refused brings back the number from before the edit.
 // Otherwise "150" would leave behind the 15 that was typed on the way.
-pub view RequiredField(label: Str, scale: Scale, units: Int, currency: Currency, suffix: Str, on.set: Int) {
+pub view RequiredField(
+  label: Str,
+  scale: Scale,
+  units: Int,
+  currency: Currency,
+  suffix: Str,
+  on.set: Int,
+) {
   var before_edit: Int? = none
 
   fn enter(text: Str) {

@@ -102,7 +102,12 @@ view EveryOrder() {
   live is_crowded = @lines.any(line => line.order.running_cost >= 1_000_000_000)
 
   if @lines.is_empty() { return }
-  <data_table.Table table={@table} label="Each sheet’s order" class="orders in-pane" class.crowded={@is_crowded}>
+  <data_table.Table
+    table={@table}
+    label="Each sheet’s order"
+    class="orders in-pane"
+    class.crowded={@is_crowded}
+  >
     view cell(line, field) {
       match field {
         "title" => <span class="sheet thread-{line.thread.name}">{line.title}</span>
