@@ -136,6 +136,7 @@ pub fn Cloth.bill(self, tariff: Tariff, loss: Loss) -> Bill {
   claim buys_a_thousand_uses(result.wear + result.losses, @price, @uses_bought(loss))
   claim never panics
 
+  // This is why what's charged to losses is never negative.
   proof losses_never_make_a_sheet_cheaper(self, tariff, 0, loss)
   laundering = cents_per_thousand(laundering_cost(@weight, tariff))
   without_losses = cents_per_thousand(@cost_per_use(tariff, 0))

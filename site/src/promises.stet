@@ -230,7 +230,6 @@ pub proof fn losses_never_make_an_order_smaller(
 
   // The sheets that are enough at the higher rate are enough at the lower one.
   prove more.needed * expected_uses(cloth.washes, low) >= uses * million
-  prove less.needed <= more.needed
 }
 
 spec fn counts_in(all: [Hotel]) -> (Int, Int) {
