@@ -62,6 +62,7 @@ main { display: grid; grid-template-columns: minmax(0, 1fr); gap: 1.5rem; paddin
 }
 
 dialog, .toast { background: var(--paper) }
+.toast { overflow-wrap: anywhere }
 
 .paper > section { display: flex; flex-direction: column; gap: 0.9rem; padding: 1.4rem clamp(1rem, 3vw, 2.25rem) }
 

@@ -1,5 +1,6 @@
 .hotels, .hotels :global(:is(table, thead, tbody, tr, th, td)) { --row-background: transparent; background: none }
 .hotels :global(td) { vertical-align: baseline; white-space: normal }
+.hotels :global(th:first-child) { width: 22% }
 
 /* The table gives a count its label and its ruled line, and says which side it goes on. */
 .hotels :global(.field label) { display: block; border: 0 }

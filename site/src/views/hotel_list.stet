@@ -17,8 +17,8 @@ pub view HotelList() {
   // None can be sorted by, or a line would move as it's typed in.
   live columns = [
     data_table.column("title", "Hotel", sortable: false),
-    data_table.column("sent", Count.sent.label, width: 150, numeric: true, has_data: false),
-    data_table.column("missing", Count.missing.label, width: 150, numeric: true, has_data: false),
+    data_table.column("sent", Count.sent.label, width: 130, numeric: true, has_data: false),
+    data_table.column("missing", Count.missing.label, width: 135, numeric: true, has_data: false),
     data_table.column("loss", "Loss rate", width: 110, numeric: true, has_data: false),
     data_table.column("winners", "Wins at that rate", has_data: false),
     data_table.actions_column("Remove"),

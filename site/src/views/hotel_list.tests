@@ -73,3 +73,15 @@ test "a name or a count keeps the cursor as it's typed a key at a time" {
   for key in ["1", ",", "2", "5", "0"] { tab.press(key) }
   expect tab.value("Sheets sent, inn") == "1,250" and findings(tab)[0] == "10.0% | Everyday Muslin"
 }
+
+test "long names don't squeeze a hotel's name, or push Undo out of its notice" {
+  long = "W".repeat(40)
+  tab = open_tab("/")
+  tab.resize(each(320, 900), 800)
+  tab.type("Name of the indigo sheet", long)
+  tab.type("Name of hotel 1", long)
+  tab.click(css(".hotels tbody tr:first-child .remove"))
+  for box in ["Name of hotel 2", css(".hotels"), css(".orders"), css(".toast")] {
+    expect (box, tab.overflows_horizontally(box)) == (box, false)
+  }
+}
