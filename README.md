@@ -1,6 +1,6 @@
 # Which Sheet to Buy
 
-Is the sturdier sheet worth its price if hotels keep losing it? This page compares up to five bed sheets for a linen rental laundry, allowing for the ones that go missing before they wear out.
+Is the sturdier sheet worth its price if hotels keep losing it? This page compares up to five bed sheets for a linen rental laundry, allowing for the ones that go missing before they wear out. It then turns your hotels' counts into an order for the mill.
 
 1. Under **The candidates**, write over the invented samples, or press **Start afresh**. Each sheet needs a price, a weight, the washes it survives, and your marks out of 10 for feel and ease of ironing. Its price may be each or a dozen, and it may come in cases.
 2. Under **Where the money goes**, enter what washing and drying cost you by weight.
@@ -39,21 +39,15 @@ A hotel is complete when it has both counts, and no more missing than sent. Only
     mill's bill   = sheets bought × price, to the nearest cent
     running cost  = uses × cost per use, to the nearest dollar
 
-These must always hold:
-
-- An order covers the uses, and one case fewer (or one sheet, if it's sold singly) wouldn't. Raising losses never makes a sheet's order smaller.
-- The sheets named beside a hotel are exactly the winners at its rate. Splitting a hotel's counts over two complete lines changes neither the overall rate nor any order.
-- A dozen at twelve times the price gives exactly the same costs, scores and order. At a given loss rate, hotels, weeks and case sizes never change a cost per use, a score or a place.
-
 ## The rules, and what's proved
 
-These are proved for every figure that the page accepts, in the same whole-number arithmetic that it runs.
+These must always hold, and are proved for every figure that the page accepts, in the same whole-number arithmetic that it runs.
 
 | Cost | Where, in site/src |
 |-|-|
 | Cost per use is the price over the expected trips, plus washing and drying by weight, and those two are never free. | cost.stet |
 | Raising losses never makes a sheet cheaper to use. | cost.stet |
-| A lower price, a lighter cloth or more washes never makes a sheet dearer to use. | cost.stet |
+| A lower price for one sheet, a lighter cloth or more washes never makes a sheet dearer to use. | cost.stet |
 | In the ledger, washing and drying is weight times the rates, to the nearest cent. Wearing out is the price over the washes, to within a cent. Going missing is what losses add to the total. The three add up to the total exactly. | cost.stet |
 
 | Ranking | Where |
@@ -62,7 +56,7 @@ These are proved for every figure that the page accepts, in the same whole-numbe
 | Whether one complete sheet is ahead of, level with or behind another never depends on any third sheet, at any loss rate. | promises.stet |
 | When cost has a weight, of two sheets with the same marks the cheaper to use is ahead, even by a millionth, and however dear both are. | promises.stet |
 | A sheet's place is one more than the number of sheets that score higher. So it's ahead of another exactly when it outscores it. | ranking.stet, promises.stet |
-| Changing the value of something that's weighted at zero changes no score and no place. With cost at zero, that covers prices, weights, washes, rates and losses. It doesn't cover erasing a figure, which makes its sheet incomplete. | promises.stet |
+| Changing the value of something that's weighted at zero changes no score and no place. With cost at zero, that covers prices, each or a dozen, weights, washes, rates and losses. It doesn't cover erasing a figure, which makes its sheet incomplete. | promises.stet |
 | A sheet with a missing figure has no score and no place. Wherever it is in the list, the others have the scores and places that they'd have without it. | ranking.stet, promises.stet |
 | A sheet never outscores one that's as cheap to use and is marked as well on both counts. | promises.stet |
 | The standings have each complete sheet exactly once, best first, with its own figures, cost, score and place. | standings.stet |
@@ -75,6 +69,20 @@ These are proved for every figure that the page accepts, in the same whole-numbe
 | The sheets that it says take over are the winners at that rate. There's at least one, and each scores higher there than the sheet that gives way. | verdict.stet, promises.stet |
 | The stretches of the chart's "Wins" band cover each rate once, and each has exactly the sheets that win at every rate in it. The band is only empty if there's no winner. | curves.stet |
 
+| Hotels | Where |
+|-|-|
+| A hotel counts exactly when it's complete. Its rate, and the overall one, follow the formula above. | hotel.stet, hotels.stet |
+| The sheets named beside a hotel are exactly the winners at its rate. An incomplete hotel has none. | hotel.stet |
+| Splitting a hotel's counts over two complete lines, anywhere in the list, changes neither total. The overall rate and every order come from those totals, so they don't change either. | promises.stet |
+
+| Quotes and the order | Where |
+|-|-|
+| The uses, the sheets needed, the cases, the sheets bought, the bill and the running cost follow the formulas above, each with its own sheet's figures and case. | order.stet |
+| An order covers the uses, and one case fewer (or one sheet, if it's sold singly) wouldn't. That's with each sheet making its average trips at the slider's rate. | order.stet |
+| Raising losses never makes a sheet's order smaller, in sheets, in cases or in its bill. | promises.stet |
+| A dozen at twelve times the price gives exactly the same costs, ledger, scores, places and order. | promises.stet |
+| At a given loss rate, case sizes never change a cost per use, a score or a place. Nor can hotels or weeks, which the ranking is never given. | promises.stet |
+
 | Titles and bars | Where |
 |-|-|
 | No two sheets of a book have the same title. A thread is added exactly where a title would otherwise match another sheet's, with or without that one's thread. | titles.stet |
@@ -83,23 +91,24 @@ These are proved for every figure that the page accepts, in the same whole-numbe
 | Changing the book | Where |
 |-|-|
 | Entering a figure sets that figure of that sheet to what the text is read as in the book's currency, and changes nothing else. | entry.stet, book.stet |
-| Renaming, adding or removing a sheet does just that, and so does setting the weights, rates or units. Adding is only refused when the book is full, and no two sheets share a thread. | book.stet |
+| Renaming, adding or removing a sheet does just that, and so does setting each or a dozen, a case's size, the weights, rates or units. None of them touches the hotels or weeks, and nor does **Start afresh**. Adding is only refused when the book is full, and no two sheets share a thread. | book.stet |
+| Renaming, adding or removing a hotel does just that, and so does entering a count. Adding is only refused at 40. | hotels.stet |
 | **Start afresh** and **Restore the samples** only act after a yes. Stet's claims about a page's handlers are experimental. | app.stet |
 
-No figures can cause a panic, such as an overflow, in working out the standings, the winners, the sentence's rates, the band, the titles, a bar or a line's costs in the ledger.
+No figures can cause a panic, such as an overflow, in working out the standings, the winners, the sentence's rates, the band, the titles, a bar, a line's costs in the ledger, a loss rate or an order.
 
 The proofs stop at the values that the views are given. These are only tested:
 
-- **All that's drawn, and how the controls are wired.** That includes putting a score on the scale of 100, which sheet and figure a field sends its text to, and which sheet and rates a view asks about. Page tests read back the winner, the standings, the swatches, the chart and the ledger, and compare them with answers that were worked out separately.
-- **Reading what's typed.** It's only proved that the number is within its limits. Tests read back every value of every field, and compare short texts with a plain model. They also type each sign into each kind of field, in each currency.
+- **All that's drawn, and how the controls are wired.** That includes putting a score on the scale of 100, which sheet and figure a field sends its text to, and which sheet and rates a view asks about. Page tests read back the winner, the standings, the swatches, the chart, the ledger, the hotels and the order, and compare them with answers that were worked out separately.
+- **Reading what's typed.** It's only proved that the number is within its limits. For a sheet's five figures and the rates, tests read back every value, and type each sign in each currency. They compare short texts for those figures with a plain model. Counts, weeks and cases are tried with good and bad examples.
 - **That a field shows the figure that counts,** or says that its text is refused, including after a change of currency.
-- **The wording.** The claims take on trust what a title is before its thread is added, and how titles are joined, and say nothing of why a lead is safe or what the winner costs over the cheapest.
+- **The wording.** The claims take on trust what a title is before its thread is added, and how titles are joined, and say nothing of why a lead is safe or what the winner costs over the cheapest. They don't cover the order's sentence, when it has a warning, what it says is lacking, or why a hotel is incomplete.
 - **The chart's lines and axis.**
 - **That the rounded count of trips stays close to the exact series,** which is compared with a floating-point model.
 - **That the logarithm is close between doublings.** Tests find it within 0.0002 of a point of the floating-point one, where 0.005 is allowed.
-- **Saving,** and keeping two tabs the same.
+- **Saving,** opening an older book, restoring the samples, and keeping two tabs the same.
 
-One rule is checked as the page runs. A saved book is tested against the limits, and for a repeated thread, each time that it's loaded. If it fails, the page says so and shows the samples.
+One rule is checked as the page runs. A saved book is tested against the limits, and for a repeated thread or hotel's id, each time that it's loaded. If it fails, the page says so and shows the samples.
 
 ## Where the brief is silent
 
@@ -110,6 +119,7 @@ One rule is checked as the page runs. A saved book is tested against the limits,
 - **In a hotel's count, a comma only sets off thousands.** So "10,40" and "0,400" are refused, and so is any point. In every other figure, including weeks and a case's size, a comma is a decimal point.
 - **A case of 1 is still a case.** A sheet is only sold singly if its case's size is blank or refused.
 - **A hotel with no name goes by its line,** as in "Hotel 4", in labels and in the notice of its removal. Two with one name are followed by their lines.
+- **The orders are listed best sheet first.** With no complete hotel there are no uses, so none is listed.
 - **Pressing a hotel's rate, or the overall one, doesn't scroll to the slider,** so the order stays in view.
 - **If the overall rate is past 10%,** the slider can't reach it, so the order always has its warning.
 - **A price or a rate may begin with the book's own sign,** with or without a space after it. Any other sign is refused, and so is a sign on any other figure.
@@ -117,7 +127,8 @@ One rule is checked as the page runs. A saved book is tested against the limits,
 - **Costs that are equal to the millionth tie,** so between two very like sheets a tie can come and go as losses rise.
 - **Equal scores share a place,** since a tie-break could let in something that's weighted at zero. A sheet only gives up first place when it's beaten. With everything weighted at zero, there's no winner.
 - **The slider stops at 10%,** but the winner's sentence looks as far as 100%, and at lower rates too.
-- **The ledger rounds to cents.** Washing and drying shows as 0.00 if it's under half a cent for 1,000 uses, which takes a weight of 0.002 or less. It's still in the cost that's scored.
+- **The ledger rounds to cents.** Washing and drying shows as 0.00 if it's under half a cent for 1,000 uses, which takes a weight of 0.002 or less. It's still in the cost that's scored. Wearing out can show as 0.00 too, at under 12 cents a dozen.
+- **Costs are cut to a millionth,** so a price of a cent a dozen adds nothing to the cost of a sheet that makes over 833 trips.
 - **Units are labels.** Choosing euros or kilograms converts nothing, and changes no figure. So text that was refused for its sign has to be typed again once the book is in that currency, and until then its field is blank, or shows the rate in use.
 - **Only the book as it stands and the loss rate are saved.** A mistyped figure is blank after a reload, and a removed sheet or hotel can only be put back while its notice shows.
 - **An older book** opens with prices each, no cases, no hotels, 13 weeks counted and 26 to last. **Start afresh** keeps the hotels and weeks, and **Restore the samples** replaces them.
@@ -125,10 +136,10 @@ One rule is checked as the page runs. A saved book is tested against the limits,
 
 ## The code
 
-The rules have no vars or views, and build on each other in this order: cost, doublings, sheet, titles, ranking, standings, handover and verdict. book.stet is what's saved, state.stet holds it, and site/src/views draws it.
+The rules have no vars or views, and build on each other in this order: cost, doublings, sheet, titles, ranking, standings, handover, hotel, order, hotels and verdict. book.stet is what's saved, state.stet holds it, and site/src/views draws it.
 
 The page uses Stet's look, data table, tabs, dialog, toasts, tooltips and icons. It leaves three parts that might have fitted:
 
-- **The data table's grid,** for entering figures. Candidates are swatches side by side and not rows, and a bad entry has to stay in view as a gap, where the grid would refuse it.
-- **extra/sortable,** since the order of the swatches has no bearing on the result.
+- **The data table's grid,** for entering figures. Candidates are swatches side by side and not rows, and a bad entry has to stay in view as a gap, where the grid would refuse it. So the hotels are a plain data table with fields in its cells.
+- **extra/sortable,** since the order of the swatches or the hotels has no bearing on the result.
 - **extra/undo,** since a field has the browser's own undo, a removal has a toast, and the two buttons that erase more ask first.
