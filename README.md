@@ -3,7 +3,7 @@
 Is the sturdier sheet worth its price if hotels keep losing it? This page compares up to five bed sheets for a linen rental laundry, allowing for the ones that go missing before they wear out. It then turns your hotels' counts into an order for the mill.
 
 1. Under **The candidates**, write over the invented samples, or press **Start afresh**. Each sheet needs a price, a weight, the washes it survives, and your marks out of 10 for feel and ease of ironing. Its price may be each or a dozen, and it may come in cases.
-2. Under **Where the money goes**, enter what washing and drying cost you by weight.
+2. Under **Where the money goes**, enter what washing and drying cost you by weight, and the share of a lost sheet's price that hotels repay.
 3. Under **What matters to you**, weight your marks against cost per use.
 4. Drag the button along its stitches to set how many sheets vanish on each trip. The sentence under the winner says at what rate it gives up first place, and pressing that rate takes the slider there.
 5. Under **What your hotels lose**, enter the sheets that each hotel was sent and lost. Press a hotel's rate, or your overall one, to take the slider there.
@@ -18,11 +18,17 @@ It's written in Stet, whose pages are experimental. It has only been tried in Ch
     stet prove          # proves the claims
     stet release        # writes the site to site/dist
 
+## A question for the owner
+
+**May a lost sheet ever count as a gain?** Hotels repay a share of the price when new, but a sheet that vanishes is already part worn. So from a share of about 50%, they can repay more than going missing costs you, and taking all of it off would make a sheet cheaper as losses rise. Your brief says that must never happen, so **no more is taken off than going missing costs.** With a share of 100 and 0.5% lost, hotels are charged $67.50 for the twill in 1,000 uses, but "Repaid" is −$41.79, and the total is the $307.50 that it is with no losses. Wherever the share comes to less than "Going missing", all of it is taken off.
+
 ## How it's worked out
 
 A sheet that survives *n* washes, and has a chance *p* of vanishing on each trip, makes 1 + (1 − *p*) + … + (1 − *p*)ⁿ⁻¹ trips on average.
 
-    cost per use = price ÷ trips + weight × (washing rate + drying rate)
+    going missing = price ÷ trips − price ÷ n
+    repaid        = share × price × p, or going missing if that's less
+    cost per use  = price ÷ trips − repaid + weight × (washing rate + drying rate)
 
 The cheapest complete sheet gets 100 for cost, and each doubling of cost per use takes off 50, smoothly. There's no floor, so four times the cheapest gets 0, and eight times gets −50.
 
@@ -115,7 +121,7 @@ One rule is checked as the page runs. A saved book is tested against the limits,
 - **A name isn't a figure,** so a sheet can win without one.
 - **Sheets whose titles would be exactly the same** are each followed by their thread, as in "Heritage Twill (madder)", whether they're complete or not. A sheet that was named "Heritage Twill (madder)" then gets its thread too. Capitals and inner spaces count as differences. The names stay as they were typed, and the notice of a removal uses the title that the sheet had.
 - **A missing figure keeps a sheet out,** even when it's weighted at zero.
-- **Text that isn't a valid figure counts as missing.** Every number counts and is saved as it's typed. A washing or drying rate can't be blank or zero, and nor can a number of weeks, so there the value from before the edit stands, and the page says so.
+- **Text that isn't a valid figure counts as missing.** Every number counts and is saved as it's typed. A washing or drying rate can't be blank or zero, nor can a number of weeks, and the share can't be blank. So there the value from before the edit stands, and the page says so.
 - **In a hotel's count, a comma only sets off thousands.** So "10,40" and "0,400" are refused, and so is any point. In every other figure, including weeks and a case's size, a comma is a decimal point.
 - **A case of 1 is still a case.** A sheet is only sold singly if its case's size is blank or refused.
 - **A hotel with no name goes by its line,** as in "Hotel 4", in labels and in the notice of its removal. Two with one name are followed by their lines.
@@ -123,6 +129,8 @@ One rule is checked as the page runs. A saved book is tested against the limits,
 - **Pressing a hotel's rate, or the overall one, doesn't scroll to the slider,** so the order stays in view.
 - **If the overall rate is past 10%,** the slider can't reach it, so the order always has its warning.
 - **A price or a rate may begin with the book's own sign,** with or without a space after it. Any other sign is refused, and so is a sign on any other figure.
+- **The share may end with a %,** with or without a space before it. No other figure may.
+- **"Repaid" is what was taken off,** so it's never more than "Going missing", which is still the cost before hotels repay. The ledger has the column whenever the share isn't 0, even if it comes to $0.00.
 - **A bar is as long as its score,** and is empty at zero or below. A cost that scores below zero shrinks the parts for feel and ironing in proportion.
 - **Costs that are equal to the millionth tie,** so between two very like sheets a tie can come and go as losses rise.
 - **Equal scores share a place,** since a tie-break could let in something that's weighted at zero. A sheet only gives up first place when it's beaten. With everything weighted at zero, there's no winner.
@@ -131,8 +139,8 @@ One rule is checked as the page runs. A saved book is tested against the limits,
 - **Costs are cut to a millionth,** so a price of a cent a dozen adds nothing to the cost of a sheet that makes over 833 trips.
 - **Units are labels.** Choosing euros or kilograms converts nothing, and changes no figure. So text that was refused for its sign has to be typed again once the book is in that currency, and until then its field is blank, or shows the rate in use.
 - **Only the book as it stands and the loss rate are saved.** A mistyped figure is blank after a reload, and a removed sheet or hotel can only be put back while its notice shows.
-- **An older book** opens with prices each, no cases, no hotels, 13 weeks counted and 26 to last. **Start afresh** keeps the hotels and weeks, and **Restore the samples** replaces them.
-- **Limits.** A price goes up to 999.99, each or a dozen, a weight or a rate to 20, washes and a case's size to 999, weeks to 104, and a count to 9,999,999. A mark is a whole number from 1 to 10. There's room for 40 hotels.
+- **An older book** opens with prices each, no cases, no hotels, 13 weeks counted, 26 to last and a share of 0. **Start afresh** keeps the hotels, weeks and share, and **Restore the samples** replaces them.
+- **Limits.** A price goes up to 999.99, each or a dozen, a weight or a rate to 20, washes and a case's size to 999, weeks to 104, and a count to 9,999,999. A mark is a whole number from 1 to 10, and the share is one from 0 to 100. There's room for 40 hotels.
 
 ## The code
 
