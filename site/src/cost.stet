@@ -26,7 +26,12 @@ pub table Lot | label: Str | sheets: Int {
 
 // In tenths of a cent for each unit of weight. It can't be zero, so laundering is never left out.
 pub type Rate = Int where 1 <= it <= max_rate
-pub data Tariff { washing: Rate, drying: Rate }
+
+// The percentage of a lost sheet's price that hotels repay.
+pub const full_share = 100
+pub type Share = Int where 0 <= it <= full_share
+
+pub data Tariff { washing: Rate, drying: Rate, share: Share = 0 }
 
 pub type Uses = Int where million <= it <= max_washes * million
 pub type Cost = Int where 1 <= it <= 2000 * million
@@ -50,10 +55,12 @@ pub fn expected_uses(washes: Washes, loss: Loss) -> Uses {
   claim result == uses_left(washes, loss)
   claim result <= washes * million
   claim if loss == 0 { result == washes * million }
+  claim result * loss <= total_loss * million  // A sheet can only vanish once.
 
   var uses = million
   for counted in 1..washes {
     invariant uses == uses_left(counted, loss) and million <= uses <= counted * million
+    invariant uses * loss <= total_loss * million
 
     more = million + uses * (total_loss - loss) / total_loss
     if more == uses {
@@ -68,10 +75,18 @@ pub fn expected_uses(washes: Washes, loss: Loss) -> Uses {
   uses
 }
 
-// Returns a price, spread over the uses of all the sheets that it buys. That takes one division, so
-// a twelfth is never rounded on the way.
-fn purchase_cost(price: Price, lot: Lot, uses: Uses) -> Int {
-  price * (million / 100) * million / (lot.sheets * uses)
+// Parts of a price are counted in these units, in which a share of a chance of vanishing is exact.
+const whole_price = full_share * total_loss * million
+type Part = Int where 0 <= it <= whole_price
+
+// Returns the part of a sheet's price that hotels don't repay, on average. `loss * uses` is the
+// chance that the sheet vanishes before it wears out.
+fn unrepaid(share: Share, loss: Loss, uses: Uses) -> Part { whole_price - share * loss * uses }
+
+// Returns part of a price, spread over the uses of all the sheets that it buys. That takes one
+// division, so neither a twelfth nor what's repaid is rounded on the way.
+fn purchase_cost(price: Price, lot: Lot, uses: Uses, part: Part = whole_price) -> Int {
+  price * part / (10 * lot.sheets * uses)
 }
 
 pub proof fn twelve_for_twelve_times_the_price(one: Price, twelve: Price, uses: Uses) {
@@ -93,19 +108,33 @@ spec fn Cloth.uses_bought(self, loss: Loss) -> Int {
 
 pub fn Cloth.cost_per_use(self, tariff: Tariff, loss: Loss) -> Cost {
   spec laundering = @weight * tariff.washing + @weight * tariff.drying
-  claim result == @price * 10_000 * million / @uses_bought(loss) + laundering
+  spec bought = @uses_bought(loss)
+
+  // Hotels are charged `share` hundredths of the price on `loss` uses in a thousand.
+  spec charged = tariff.share * @price * loss * uses_left(@washes, loss)
+  spec net = (@price * 100_000 * million - charged) / (10 * bought)
+  claim result == max(net, @price * 10_000 * million / @uses_bought(0)) + laundering
+  claim if tariff.share == 0 or loss == 0 {
+    result == @price * 10_000 * million / bought + laundering
+  }
 
   // However long a sheet lasts, a use costs more than washing and drying it, and those aren't free.
   // Only a cent a dozen can come to less than a millionth a use, and so add nothing.
   claim result >= laundering > 0
   claim result > laundering or (@price == 1 and @lot is :dozen and @washes > 833)
 
-  purchase_cost(@price, @lot, expected_uses(@washes, loss)) + laundering_cost(@weight, tariff)
+  uses = expected_uses(@washes, loss)
+  net_of_repayment = purchase_cost(@price, @lot, uses, part: unrepaid(tariff.share, loss, uses))
+
+  // A part-worn sheet can be repaid for more than its loss costs. That gain is left out, since
+  // losses must never make a sheet cheaper.
+  wear = purchase_cost(@price, @lot, @washes * million)
+  max(net_of_repayment, wear) + laundering_cost(@weight, tariff)
 }
 
 // What a thousand uses cost, in cents. `wear` is what would be spent on sheets if none were lost,
-// and `losses` is what's spent on top of that.
-pub data Bill { wear: Int, losses: Int, laundering: Int, total: Int }
+// `losses` is what's spent on top of that, and `repaid` is what's taken off for the hotels' share.
+pub data Bill { wear: Int, losses: Int, repaid: Int = 0, laundering: Int, total: Int }
 
 pub fn cents_per_thousand(cost: Int) -> Int {
   // It's the nearest cent, and a half rounds up.
@@ -127,11 +156,12 @@ proof fn rounding_loses_under_a_cent(cents: Int, price: Price, lot: Lot, uses_ea
 // The running totals are rounded, and not the parts, so that the parts add up to the cent.
 pub fn Cloth.bill(self, tariff: Tariff, loss: Loss) -> Bill {
   claim result.total == cents_per_thousand(@cost_per_use(tariff, loss))
-  claim result.wear + result.losses + result.laundering == result.total
-  claim result.wear >= 0 and result.losses >= 0
+  claim result.wear + result.losses - result.repaid + result.laundering == result.total
+  claim result.wear >= 0 and 0 <= result.repaid <= result.losses
+  claim if tariff.share == 0 or loss == 0 { result.repaid == 0 }
   claim result.wear > 0 or (@lot is :dozen and @price < 12)
   claim result.laundering == (@weight * tariff.washing + @weight * tariff.drying + 5) / 10
-  claim result.losses == result.total - cents_per_thousand(@cost_per_use(tariff, 0))
+  claim result.losses - result.repaid == result.total - cents_per_thousand(@cost_per_use(tariff, 0))
   claim buys_a_thousand_uses(result.wear, @price, @lot.sheets * @washes * million)
   claim buys_a_thousand_uses(result.wear + result.losses, @price, @uses_bought(loss))
   claim never panics
@@ -140,6 +170,7 @@ pub fn Cloth.bill(self, tariff: Tariff, loss: Loss) -> Bill {
   proof losses_never_make_a_sheet_cheaper(self, tariff, 0, loss)
   laundering = cents_per_thousand(laundering_cost(@weight, tariff))
   without_losses = cents_per_thousand(@cost_per_use(tariff, 0))
+  with_losses = cents_per_thousand(@cost_per_use(Tariff { ..tariff, share: 0 }, loss))
   total = cents_per_thousand(@cost_per_use(tariff, loss))
 
   // Each of these is the difference of two rounded totals.
@@ -149,8 +180,19 @@ pub fn Cloth.bill(self, tariff: Tariff, loss: Loss) -> Bill {
     @lot,
     expected_uses(@washes, 0),
   )
-  proof rounding_loses_under_a_cent(total - laundering, @price, @lot, expected_uses(@washes, loss))
-  Bill { wear: without_losses - laundering, losses: total - without_losses, laundering, total }
+  proof rounding_loses_under_a_cent(
+    with_losses - laundering,
+    @price,
+    @lot,
+    expected_uses(@washes, loss),
+  )
+  Bill {
+    wear: without_losses - laundering,
+    losses: with_losses - without_losses,
+    repaid: with_losses - total,
+    laundering,
+    total,
+  }
 }
 
 pub proof fn losses_shorten_life(washes: Int, low: Loss, high: Loss) {

@@ -51,3 +51,32 @@ test "a cent a dozen can come to under a millionth a use, and washing and drying
   expect gift.cost_per_use(tariff, 0) == 120_000
   expect gift.bill(tariff, 0) == Bill { wear: 0, losses: 0, laundering: 12_000, total: 12_000 }
 }
+
+test "hotels repay their share for each sheet that vanishes, and nothing for one that wears out" {
+  // A tenth of $12, for 500 sheets in 1,000 uses.
+  repaying = Tariff { ..tariff, share: 10 }
+  expect cloth.cost_per_use(repaying, 500) == 6_857_142 - 600_000 + 120_000
+  expect cloth.bill(repaying, 500)
+    == Bill { wear: 400_000, losses: 285_714, repaid: 60_000, laundering: 12_000, total: 637_714 }
+  expect cloth.bill(repaying, 0) == cloth.bill(tariff, 0)
+}
+
+test "no more is taken off than going missing costs" {
+  // A share of 47 comes to $2,820, and one of 48 to $2,880.
+  expect cloth.bill(Tariff { ..tariff, share: 47 }, 500).repaid == 282_000
+  expect cloth.bill(Tariff { ..tariff, share: each(48, 100) }, 500)
+    == Bill { wear: 400_000, losses: 285_714, repaid: 285_714, laundering: 12_000, total: 412_000 }
+}
+
+test "a sheet that's good for one wash loses nothing by vanishing, so nothing is taken off" {
+  expect Cloth { ..cloth, washes: 1 }.bill(Tariff { ..tariff, share: 100 }, total_loss)
+    == Bill { wear: 1_200_000, losses: 0, repaid: 0, laundering: 12_000, total: 1_212_000 }
+}
+
+test "no step up in losses makes a sheet cheaper, even by a millionth, whatever hotels repay" {
+  (price, lot) = each((1, Lot.dozen), (11, Lot.dozen), (1350, Lot.each), (max_price, Lot.each))
+  tried = Cloth { ..cloth, price, lot, washes: each(2, 3, 50, max_washes) }
+  repaying = Tariff { ..tariff, share: each(25, 50, 60, 99, 100) }
+  costs = List.filled_by(total_loss + 1, loss => tried.cost_per_use(repaying, loss))
+  expect costs == costs.sorted()
+}

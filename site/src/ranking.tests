@@ -77,7 +77,9 @@ fn modeled_cost(figures: Figures, tariff: Tariff, loss: Loss) -> F64 {
 
   rate = F64(tariff.washing + tariff.drying) / 1000.0
   price = F64(figures.cloth.price) / (if figures.cloth.lot is :dozen { 1200.0 } else { 100.0 })
-  price / trips + F64(figures.cloth.weight) / 1000.0 * rate
+  going_missing = price / trips - price / F64(figures.cloth.washes)
+  charged = F64(tariff.share) / 100.0 * price * F64(loss) / 1000.0
+  price / trips - min(charged, going_missing) + F64(figures.cloth.weight) / 1000.0 * rate
 }
 
 fn sheet_with(figures: Figures) -> Sheet {
@@ -95,8 +97,10 @@ test "costs and scores match a plain model" (
   costs = comparison.costs(loss).map(cost => F64(cost else 0) / 1e6)
   totals = comparison.scores(loss).map(earned => F64(earned?.total() else 0) / F64(full_marks))
   for at, figures in all {
-    // A cost is cut to a millionth, and the trips are too at each wash.
-    expect (costs[at] - modeled_cost(figures, tariff, loss)).abs() <= 1e-6 * (1.0 + costs[at])
+    // A cost is cut to a millionth, and the trips are too at each wash. The error from the trips
+    // is in price ÷ trips, so it stays the same size whatever hotels repay.
+    unrepaid = F64(figures.cloth.cost_per_use(Tariff { ..tariff, share: 0 }, loss)) / 1e6
+    expect (costs[at] - modeled_cost(figures, tariff, loss)).abs() <= 1e-6 * (1.0 + unrepaid)
 
     // The score for cost is within 0.0002 of a point in 100.
     for_cost = 1.0 - 0.5 * (costs[at] / (costs.min() else 0.0)).log2()

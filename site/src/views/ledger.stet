@@ -25,7 +25,7 @@ Line is fields.Fields
 fn line_for(standing: Standing) -> Line {
   cloth = standing.figures.cloth
   trips = expected_uses(cloth.washes, state.loss)
-  Bill { wear, losses, laundering, total } = cloth.bill(state.comparison.tariff, state.loss)
+  Bill { wear, losses, laundering, total, .. } = cloth.bill(state.comparison.tariff, state.loss)
   Line { thread: standing.thread, title: standing.title, trips, wear, losses, laundering, total }
 }
 
