@@ -251,3 +251,21 @@ test "with 40 hotels and every figure at its limit, the order is exact and no fi
     expect (width, boxes.filter(box => tab.overflows_horizontally(box))) == (width, [])
   }
 }
+
+test "a book from before hotels repaid has a share of 0, and its old scores and order" {
+  saved = `{"comparison":{"sheets":[`
+    + `{"thread":"indigo","name":"Twill","price":1350,"lot":"each","weight":1750,"washes":300,`
+    + `"feel":9,"ironing":8,"case_size":24},`
+    + `{"thread":"moss","name":"Muslin","price":590,"lot":"each","weight":1350,"washes":50,`
+    + `"feel":5,"ironing":5,"case_size":60}`
+    + `],"tariff":{"washing":90,"drying":60},"priorities":{"cost":5,"feel":3,"ironing":2}},`
+    + `"units":{"currency":"dollars","weight":"lb"},`
+    + `"hotels":{"all":[{"id":1,"name":"Seaview","sent":104000,"missing":520}]},`
+    + `"weeks":{"counted":13,"to_last":26}}`
+  tab = open_tab("/")
+  tab.store(:local, "book", saved)
+  tab.reload()
+  expect tab.value("Hotels repay") == "0"
+  expect tab.texts(css(".race .score")) == ["91.6", "75.0"]
+  expect tab.is_visible("Order 56 cases of Twill: 1,344 sheets, for $18,144.00.")
+}

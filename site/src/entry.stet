@@ -1,6 +1,6 @@
 // Reads the figures that the owner types, and writes them back.
 import unicode
-import ./cost { max_price, max_rate, max_washes, max_weight }
+import ./cost { full_share, max_price, max_rate, max_washes, max_weight }
 import ./display
 import ./hotel { Hotel, max_count }
 import ./order { max_weeks }
@@ -8,12 +8,13 @@ import ./sheet { Sheet, max_case_size, top_mark }
 import ./units { Currency }
 
 // What a field takes: from `least` to `most` small units, typed with up to `places` decimal places.
-// Money may begin with the sign of the book's currency.
+// Money may begin with the sign of the book's currency, and a percentage may end with its own.
 pub data Scale {
   places: Size,
   least: Int = 1,
   most: Int,
   is_money: Bool = false,
+  is_percentage: Bool = false,
   has_thousands: Bool = false,
 }
 
@@ -22,6 +23,8 @@ pub fn Scale.read(self, text: Str, currency: Currency) -> Int? {
 
   trimmed = unicode.trim(text)
   number = if @is_money and trimmed.strip_prefix(currency.sign) is some(rest) {
+    unicode.trim(rest)
+  } else if @is_percentage and trimmed.strip_suffix("%") is some(rest) {
     unicode.trim(rest)
   } else {
     trimmed
@@ -76,6 +79,7 @@ pub fn Scale.advice(self, text: Str, currency: Currency) -> Text {
 }
 
 pub const rate_scale = Scale { places: 3, most: max_rate, is_money: true }
+pub const share_scale = Scale { places: 0, least: 0, most: full_share, is_percentage: true }
 pub const case_scale = Scale { places: 0, most: max_case_size }
 pub const weeks_scale = Scale { places: 0, most: max_weeks }
 

@@ -122,3 +122,17 @@ test "a count that's written and typed back is unchanged" (hotel: Hotel) {
     expect count.scale.read("{number}", :dollars) == number
   }
 }
+
+test "a share is a whole number from 0 to 100, with or without a % after it" {
+  ending = each("", "%", " %", "\u{a0}% ")
+  for share in 0..=100 {
+    expect share_scale.read("{share}{ending}", :dollars) == share
+  }
+}
+
+test "what isn't a share is refused, and no other figure takes a %" {
+  refused = ["", " ", "%", "101", "101%", "12.5", "12,5%", "0.4", "-5", "$25", "%40", "40%%", "4%0"]
+  expect refused.first_where(text => share_scale.read(text, :dollars) is not none) is none
+  others = Figure.all.map(it => it.scale) + [rate_scale, case_scale, weeks_scale, sent_scale]
+  expect others.all(scale => scale.read("5%", :dollars) is none)
+}

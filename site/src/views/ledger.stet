@@ -1,9 +1,9 @@
-// Where each sheet's cost per use comes from, and the rates for washing and drying.
+// Where each sheet's cost per use comes from, the rates for washing and drying, and hotels' share.
 import fields
 import extra/data_table
 import ../cost { Bill, Rate, Tariff, Uses, expected_uses }
 import ../display
-import ../entry { rate_scale }
+import ../entry { rate_scale, share_scale }
 import ../sheet { Thread }
 import ../standings { Standing }
 import ../state
@@ -82,6 +82,14 @@ view Rates() {
       label="Drying costs you"
       rate={@tariff.drying}
       on.set={state.set_tariff(Tariff { ..@tariff, drying: value })}
+    />
+    <RequiredField
+      label="Hotels repay"
+      scale={share_scale}
+      units={@tariff.share}
+      currency={state.currency}
+      suffix="% of a lost sheet’s price"
+      on.set={state.set_tariff(Tariff { ..@tariff, share: value })}
     />
     <UnitPicker/>
   </div>

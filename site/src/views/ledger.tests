@@ -2,6 +2,8 @@ import test_tabs { css, open_blank_tab, open_tab, role }
 
 with test_tabs
 
+const share = "Hotels repay"
+
 test "the ledger splits the cost of a thousand uses, with the cheapest sheet first" {
   tab = open_tab("/")
   tab.type("Sheets that vanish on each trip", "20")
@@ -76,4 +78,33 @@ test "a rate that's typed a key at a time leaves none of its first digits behind
   tab.press("backspace")
   tab.reload()
   expect tab.value("Washing costs you") == "15.00"
+}
+
+test "a refused share leaves the earlier one standing, and says so" {
+  tab = open_tab("/")
+  tab.type(share, "25")
+  tab.press("tab")
+  for text in ["101", "12.5", "-5", "$25", ""] {
+    tab.type(share, text)
+    expect tab.texts(css(".field p"))
+      == ["Enter a whole number from 0 to 100. Until then, it stays at 25."]
+    expect tab.has_text(css(".outlook"), "if losses rose to 2.0% a trip.")
+  }
+
+  // The 1 and the 10 that are typed on the way don't stay behind.
+  for digit in ["1", "0", "1"] { tab.press(digit) }
+  tab.reload()
+  expect tab.value(share) == "25"
+}
+
+test "two tabs have the same share, and a new rate doesn't disturb it" {
+  (first, second) = (open_tab("/"), open_tab("/"))
+  first.type(share, "oops")
+  second.type(share, "40%")
+  expect first.value(share) == "40"
+  first.type("Washing costs you", "0.10")
+  expect second.value(share) == "40" and second.value("Washing costs you") == "0.10"
+  for tab in [first, second] {
+    expect tab.texts(css(".ledger strong")) == ["$337.27", "$338.13", "$339.79"]
+  }
 }

@@ -44,10 +44,16 @@ pub view RemoveSheet(thread: Thread, title: Str) {
   </button>
 }
 
+// A share of 0 is the same after either button, so there's nothing to say about it.
+fn share_notice(sentence: Str) -> Text {
+  if state.comparison.tariff.share == 0 { "" } else { " {sentence}" }
+}
+
 action start_afresh() {
   skip if running
 
   detail = "Your hotels, weeks, weights and rates for washing and drying will be kept."
+    + share_notice("So will the share that hotels repay.")
   if await dialog.confirm(
     "Clear all the sheets?",
     detail: detail,
@@ -63,6 +69,7 @@ action bring_back_samples() {
 
   detail =
     "The samples will take the place of your sheets, hotels, weeks, weights, rates and units."
+      + share_notice("The share that hotels repay will go back to 0.")
   if await dialog.confirm(
     "Go back to the samples?",
     detail: detail,

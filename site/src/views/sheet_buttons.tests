@@ -103,3 +103,16 @@ test "starting afresh keeps the hotels and weeks, and the samples replace them" 
   expect tab.texts(css(".hotels .loss")) == ["0.2%", "0.5%", "2.3%"]
   expect tab.value("Sheets sent, The Grand") == "62,400"
 }
+
+test "starting afresh keeps the share that hotels repay, and the samples put it back to 0" {
+  tab = open_tab("/")
+  tab.type("Hotels repay", "25")
+  tab.click("Start afresh")
+  expect tab.has_text(css("dialog"), "will be kept. So will the share that hotels repay.")
+  tab.click("Clear them")
+  expect tab.value("Hotels repay") == "25"
+  tab.click("Restore the samples")
+  expect tab.has_text(css("dialog"), "and units. The share that hotels repay will go back to 0.")
+  tab.click("Replace mine")
+  expect tab.value("Hotels repay") == "0"
+}
