@@ -269,3 +269,61 @@ test "a book from before hotels repaid has a share of 0, and its old scores and 
   expect tab.texts(css(".race .score")) == ["91.6", "75.0"]
   expect tab.is_visible("Order 56 cases of Twill: 1,344 sheets, for $18,144.00.")
 }
+
+test "the scores, the sentences and the running costs follow the share, and the order doesn't" {
+  tab = open_tab("/")
+  expect tab.texts(css(".race .score")) == ["91.6", "86.4", "75.0"]
+  expect tab.has_text(css(".outlook"), "if losses rose to 1.7% a trip.")
+  tab.type("Hotels repay", "40")
+  expect tab.texts(css(".race .score")) == ["93.0", "87.0", "74.8"]
+  expect tab.texts(css(".winner h2, .outlook, .premium")) == [
+    "Heritage Twill",
+    "It would give up first place to Harbor Percale if losses rose to 2.2% a trip.",
+    "No sheet here is cheaper to use.",
+  ]
+  expect tab.is_visible("Order 56 cases of Heritage Twill: 1,344 sheets, for $18,144.00.")
+  expect tab.texts(css(".orders tbody td")).chunks(6).map(cells => cells[5])
+    == ["$67,037", "$67,107", "$67,344"]
+  expect tab.texts(css(".thread-ochre .ticket")) == ["Incomplete"]
+}
+
+test "a share can change the winner, a hotel's winner and the chart" {
+  muslin = css(".ribbon .thread-moss")
+  tab = open_tab("/")
+  tab.type(slider, "20")
+  tab.type("Sheets missing, Airport Lodge", "208")
+  expect tab.texts(css(".winner h2")) == ["Harbor Percale"]
+  expect tab.texts(css(".finding"))[2] == "Harbor Percale"
+  expect tab.attribute(muslin, "data-tip") == "Everyday Muslin: first from 6.9% to 10.0%"
+
+  tab.type("Hotels repay", "40%")
+  expect tab.texts(css(".winner h2")) == ["Heritage Twill"]
+  expect tab.texts(css(".finding"))[2] == "Heritage Twill"
+  expect tab.attribute(muslin, "data-tip") == "Everyday Muslin: first from 9.5% to 10.0%"
+  expect tab.texts(css(".race .score")) == ["85.0", "84.5", "75.0"]
+  expect tab.texts(css(".ledger tbody td")).chunks(7).map(it => "{it[0]} {it[4]} {it[6]}") == [
+    "Everyday Muslin −$47.20 $340.88",
+    "Harbor Percale −$73.60 $365.26",
+    "Heritage Twill −$108.00 $425.13",
+  ]
+  expect tab.is_visible("Order 174 cases of Heritage Twill: 4,176 sheets, for $56,376.00.")
+}
+
+test "with a share, the ledger's widest figures aren't cut off" {
+  set_time_limit(120s)
+
+  var largest = largest_book()
+  largest.set_tariff(Tariff { ..largest.comparison.tariff, share: 100 })
+  largest.enter_figure(:indigo, :washes, "999")
+  largest.enter_figure(:madder, :washes, "3")
+  tab = open_tab("/")
+  tab.store(:local, "book", json.encode(largest))
+  tab.type(slider, "100")
+  expect tab.texts(css(".ledger tbody td"))[2..7]
+    == ["$1,000.99", "$98,998.10", "−$98,998.10", "$800,000.00", "$801,000.99"]
+  for width in [320, 390, 720, 740, 770, 800, 844, 860, 880, 900, 1024, 1280] {
+    tab.resize(width, 800)
+    boxes = [css("html"), css(".ledger"), css(".rates"), "Hotels repay"]
+    expect (width, boxes.filter(box => tab.overflows_horizontally(box))) == (width, [])
+  }
+}

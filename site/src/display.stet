@@ -22,7 +22,9 @@ pub fn cost_of_a_use(millionths: Int, currency: Currency) -> Text {
   "{currency.sign}{decimal(rounded(millionths, 1000), 3)}"
 }
 
-pub fn money(cents: Int, currency: Currency) -> Text { "{currency.sign}{decimal(cents, 2)}" }
+pub fn money(cents: Int, currency: Currency) -> Text {
+  "{if cents < 0 { "−" } else { "" }}{currency.sign}{decimal(cents.abs(), 2)}"
+}
 
 // Puts points on a scale where full marks are 100.
 pub fn out_of_100(points: Int, priorities: Priorities) -> F64 {
@@ -58,5 +60,6 @@ expect series(["a"]) == "a" and series(["a", "b", "c"]) == "a, b and c"
 expect signed(-50.0, 1) == "−50.0" and signed(-0.06, 1) == "−0.1" and signed(20.0, 0) == "20"
 expect signed(each(-0.04, -0.0, 0.0, 0.04), 1) == "0.0"
 expect money(161_251, :dollars) == "$1,612.51"
+expect money(-1, :euros) == "−€0.01" and money(0, :dollars) == "$0.00"
 expect decimal(1305, 2) == "13.05" and decimal(7, 0) == "7" and percent(5) == "0.5%"
 expect cost_of_a_use(349_499, :dollars) == "$0.349" and cost_of_a_use(999_500, :euros) == "€1.000"

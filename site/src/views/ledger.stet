@@ -16,6 +16,7 @@ data Line {
   trips: Uses,
   wear: Int,
   losses: Int,
+  repaid: Int,  // Below zero, so that it sorts as it reads.
   laundering: Int,
   total: Int,
 }
@@ -25,19 +26,30 @@ Line is fields.Fields
 fn line_for(standing: Standing) -> Line {
   cloth = standing.figures.cloth
   trips = expected_uses(cloth.washes, state.loss)
-  Bill { wear, losses, laundering, total, .. } = cloth.bill(state.comparison.tariff, state.loss)
-  Line { thread: standing.thread, title: standing.title, trips, wear, losses, laundering, total }
+  Bill { wear, losses, repaid, laundering, total } = cloth.bill(state.comparison.tariff, state.loss)
+  Line {
+    thread: standing.thread,
+    title: standing.title,
+    trips,
+    wear,
+    losses,
+    repaid: -repaid,
+    laundering,
+    total,
+  }
 }
 
 pub view Ledger() {
+  live has_share = state.comparison.tariff.share > 0
   live columns = [
     data_table.column("title", "Sheet", cell_class: "wrap"),
     data_table.column("trips", "Trips made"),
     data_table.column("wear", "Wearing out"),
     data_table.column("losses", "Going missing"),
+    data_table.column("repaid", "Repaid"),
     data_table.column("laundering", "Washing and drying"),
     data_table.column("total", "In all"),
-  ]
+  ].filter(column => column.field != "repaid" or @has_share)
   live table = data_table.table(
     state.standings.map(it => line_for(it)),
     line => line.thread.name,
@@ -55,6 +67,7 @@ pub view Ledger() {
     label="The cost of 1,000 uses"
     empty="No sheet is complete yet."
     class="ledger"
+    class.in-pane={@has_share}
   >
     view cell(line, field) {
       match field {
@@ -62,6 +75,7 @@ pub view Ledger() {
         "trips" => "{display.trips(line.trips)}"
         "wear" => "{display.money(line.wear, state.currency)}"
         "losses" => "{display.money(line.losses, state.currency)}"
+        "repaid" => "{display.money(line.repaid, state.currency)}"
         "laundering" => "{display.money(line.laundering, state.currency)}"
         else => <strong>{display.money(line.total, state.currency)}</strong>
       }

@@ -1,8 +1,14 @@
-import test_tabs { css, open_blank_tab, open_tab, role }
+import test_tabs { BrowserTab, css, open_blank_tab, open_tab, role }
 
 with test_tabs
 
 const share = "Hotels repay"
+const slider = "Sheets that vanish on each trip"
+
+fn lines(tab: BrowserTab) -> List<Text> {
+  columns = tab.count(css(".ledger thead th"))
+  tab.texts(css(".ledger tbody td")).chunks(columns).map(cells => cells.join(" | "))
+}
 
 test "the ledger splits the cost of a thousand uses, with the cheapest sheet first" {
   tab = open_tab("/")
@@ -107,4 +113,60 @@ test "two tabs have the same share, and a new rate doesn't disturb it" {
   for tab in [first, second] {
     expect tab.texts(css(".ledger strong")) == ["$337.27", "$338.13", "$339.79"]
   }
+}
+
+test "the ledger only has Repaid, and its note, while the share isn't 0" {
+  tab = open_tab("/")
+  expect tab.value(share) == "0" and not tab.screen().contains("Repaid")
+  tab.type(share, "40")
+  expect tab.texts(css(".ledger thead th")) == [
+    "Sheet", "Trips made", "Wearing out", "Going missing", "Repaid", "Washing and drying", "In all",
+  ]
+  expect lines(tab) == [
+    "Heritage Twill | 155.5 | $45.00 | $41.79 | −$27.00 | $262.50 | $322.29",
+    "Harbor Percale | 84.8 | $83.64 | $24.89 | −$18.40 | $232.50 | $322.63",
+    "Everyday Muslin | 44.3 | $118.00 | $15.07 | −$11.80 | $202.50 | $323.77",
+  ]
+  expect tab.has_text(css(".method"), "“Repaid” is what’s taken off")
+
+  // When the column goes, its order gives way to the usual one.
+  tab.click(role(:button, "Repaid"))
+  expect tab.texts(css(".ledger .sheet")) == ["Heritage Twill", "Harbor Percale", "Everyday Muslin"]
+  tab.type(share, "0")
+  expect not tab.screen().contains("Repaid")
+  expect tab.texts(css(".ledger strong")) == ["$335.57", "$341.03", "$349.29"]
+}
+
+test "hotels repay their share of a twelfth of a dozen's price, and the line adds up" {
+  tab = open_tab("/")
+  tab.type(share, "40")
+  tab.type("Each or a dozen, Harbor Percale", "a dozen")
+  tab.type("Price, Harbor Percale", "110")
+  expect lines(tab)[1] == "Harbor Percale | 84.8 | $83.33 | $24.81 | −$18.34 | $232.50 | $322.30"
+  expect tab.texts(css(".orders tbody td"))[10..12] == ["$22,770.00", "$67,039"]
+}
+
+test "with no losses, nothing is repaid" {
+  tab = open_tab("/")
+  tab.type(share, "40")
+  tab.type(slider, "0")
+  expect lines(tab) == [
+    "Heritage Twill | 300.0 | $45.00 | $0.00 | $0.00 | $262.50 | $307.50",
+    "Harbor Percale | 110.0 | $83.64 | $0.00 | $0.00 | $232.50 | $316.14",
+    "Everyday Muslin | 50.0 | $118.00 | $0.00 | $0.00 | $202.50 | $320.50",
+  ]
+  tab.type(share, "0")
+  expect tab.texts(css(".ledger strong")) == ["$307.50", "$316.14", "$320.50"]
+}
+
+test "Repaid stops at Going missing, for just the sheets whose share would pass it" {
+  tab = open_tab("/")
+  tab.type(share, "60")
+
+  // Hotels are charged $40.50, $27.60 and $17.70.
+  expect lines(tab) == [
+    "Heritage Twill | 155.5 | $45.00 | $41.79 | −$40.50 | $262.50 | $308.79",
+    "Harbor Percale | 84.8 | $83.64 | $24.89 | −$24.89 | $232.50 | $316.14",
+    "Everyday Muslin | 44.3 | $118.00 | $15.07 | −$15.07 | $202.50 | $320.50",
+  ]
 }

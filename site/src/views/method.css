@@ -7,4 +7,9 @@
   border-top: 3px double var(--rule);
 }
 
+/* Three across would leave the fourth note on its own. */
+@media (48rem < width < 68rem) {
+  .method { grid-template-columns: 1fr 1fr }
+}
+
 p { margin-top: 0.25rem; font-size: 0.95rem }

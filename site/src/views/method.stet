@@ -1,4 +1,6 @@
 // How the figures are worked out, for a reader who wants to check them.
+import ../state
+
 pub view Method() {
   <div class="method">
     <div>
@@ -15,6 +17,17 @@ pub view Method() {
         "The price is spread over those trips. Each trip also pays for washing and drying, "
         "by weight, so a heavy sheet costs a little more every time it goes out, "
         "however long it lasts."
+      </p>
+    </div>
+    <div>
+      <h3 class="eyebrow">"What hotels repay"</h3>
+      <p>
+        "Hotels repay their share of the price for each sheet that vanishes, "
+        "and nothing for one that wears out. At 0.5% lost, that’s five sheets in 1,000 uses. "
+        if state.comparison.tariff.share > 0 {
+          "“Repaid” is what’s taken off for them. It stops at what going missing costs, even if "
+          "hotels pay more, so losses never make a sheet cheaper."
+        }
       </p>
     </div>
     <div>
