@@ -38,7 +38,7 @@ pub type Cost = Int where 1 <= it <= 2000 * million
 
 // A sheet always makes its next trip. If it comes back, it has the life of a sheet with one wash
 // fewer in it.
-spec fn uses_left(washes: Int, loss: Loss) -> Int {
+pub spec fn uses_left(washes: Int, loss: Loss) -> Int {
   if washes <= 1 { return million }
   million + uses_left(washes - 1, loss) * (total_loss - loss) / total_loss
 }
@@ -76,12 +76,12 @@ pub fn expected_uses(washes: Washes, loss: Loss) -> Uses {
 }
 
 // Parts of a price are counted in these units, in which a share of a chance of vanishing is exact.
-const whole_price = full_share * total_loss * million
-type Part = Int where 0 <= it <= whole_price
+pub const whole_price = full_share * total_loss * million
+pub type Part = Int where 0 <= it <= whole_price
 
 // Returns the part of a sheet's price that hotels don't repay, on average. `loss * uses` is the
 // chance that the sheet vanishes before it wears out.
-fn unrepaid(share: Share, loss: Loss, uses: Uses) -> Part { whole_price - share * loss * uses }
+pub fn unrepaid(share: Share, loss: Loss, uses: Uses) -> Part { whole_price - share * loss * uses }
 
 // Returns part of a price, spread over the uses of all the sheets that it buys. That takes one
 // division, so neither a twelfth nor what's repaid is rounded on the way.
@@ -89,9 +89,43 @@ fn purchase_cost(price: Price, lot: Lot, uses: Uses, part: Part = whole_price) -
   price * part / (10 * lot.sheets * uses)
 }
 
-pub proof fn twelve_for_twelve_times_the_price(one: Price, twelve: Price, uses: Uses) {
-  require twelve == 12 * one
-  claim purchase_cost(twelve, :dozen, uses) == purchase_cost(one, :each, uses)
+proof fn division_keeps_order(a: Int, b: Int, c: Int, d: Int) {
+  require a >= 0 and b > 0 and c >= 0 and d > 0 and a * d <= c * b
+  claim a / b <= c / d
+}
+
+pub proof fn a_smaller_part_costs_no_more(
+  price: Price,
+  lot: Lot,
+  part: Part,
+  uses: Uses,
+  other_part: Part,
+  other_uses: Uses,
+) {
+  require part * other_uses <= other_part * uses
+  claim purchase_cost(price, lot, uses, part: part)
+    <= purchase_cost(price, lot, other_uses, part: other_part)
+
+  division_keeps_order(
+    price * part,
+    10 * lot.sheets * uses,
+    price * other_part,
+    10 * lot.sheets * other_uses,
+  )
+}
+
+proof fn the_whole_price_is_spread(price: Price, lot: Lot, uses: Uses) {
+  claim purchase_cost(price, lot, uses) == price * 10_000 * million / (lot.sheets * uses)
+}
+
+proof fn the_share_comes_off(price: Price, lot: Lot, uses: Uses, share: Share, loss: Loss) {
+  spec saved = purchase_cost(price, lot, uses)
+    - purchase_cost(price, lot, uses, part: unrepaid(share, loss, uses))
+
+  require uses * loss <= total_loss * million
+
+  claim saved >= 0
+  claim (saved - 1) * 10 * lot.sheets < share * price * loss < (saved + 1) * 10 * lot.sheets
 }
 
 fn laundering_cost(weight: Weight, tariff: Tariff) -> Int {
@@ -129,6 +163,10 @@ pub fn Cloth.cost_per_use(self, tariff: Tariff, loss: Loss) -> Cost {
   // A part-worn sheet can be repaid for more than its loss costs. That gain is left out, since
   // losses must never make a sheet cheaper.
   wear = purchase_cost(@price, @lot, @washes * million)
+  prove expected_uses(@washes, 0) == @washes * million
+  proof the_whole_price_is_spread(@price, @lot, uses)
+  proof the_whole_price_is_spread(@price, @lot, @washes * million)
+  prove net_of_repayment == net
   max(net_of_repayment, wear) + laundering_cost(@weight, tariff)
 }
 
@@ -164,14 +202,20 @@ pub fn Cloth.bill(self, tariff: Tariff, loss: Loss) -> Bill {
   claim result.losses - result.repaid == result.total - cents_per_thousand(@cost_per_use(tariff, 0))
   claim buys_a_thousand_uses(result.wear, @price, @lot.sheets * @washes * million)
   claim buys_a_thousand_uses(result.wear + result.losses, @price, @uses_bought(loss))
+
+  // What's repaid is within a cent of the share of `loss` sheets' price, unless that's more than
+  // the losses, and then it's all of them.
+  spec charged = tariff.share * @price * loss
+  claim (result.repaid - 1) * 100 * @lot.sheets < charged
+  claim charged < (result.repaid + 1) * 100 * @lot.sheets or result.repaid == result.losses
   claim never panics
 
-  // This is why what's charged to losses is never negative.
-  proof losses_never_make_a_sheet_cheaper(self, tariff, 0, loss)
   laundering = cents_per_thousand(laundering_cost(@weight, tariff))
   without_losses = cents_per_thousand(@cost_per_use(tariff, 0))
   with_losses = cents_per_thousand(@cost_per_use(Tariff { ..tariff, share: 0 }, loss))
   total = cents_per_thousand(@cost_per_use(tariff, loss))
+
+  proof the_share_comes_off(@price, @lot, expected_uses(@washes, loss), tariff.share, loss)
 
   // Each of these is the difference of two rounded totals.
   proof rounding_loses_under_a_cent(
@@ -202,23 +246,24 @@ pub proof fn losses_shorten_life(washes: Int, low: Loss, high: Loss) {
   if washes > 1 { losses_shorten_life(washes - 1, low, high) }
 }
 
-pub proof fn losses_never_make_a_sheet_cheaper(
-  cloth: Cloth,
-  tariff: Tariff,
-  low: Loss,
-  high: Loss,
-) {
-  require low <= high
-  claim cloth.cost_per_use(tariff, low) <= cloth.cost_per_use(tariff, high)
-
-  losses_shorten_life(cloth.washes, low, high)
-}
-
 proof fn more_washes_never_shorten_life(fewer: Int, more: Int, loss: Loss) {
   require fewer <= more
   claim million <= uses_left(fewer, loss) <= uses_left(more, loss)
 
   if more > 1 { more_washes_never_shorten_life(fewer - 1, more - 1, loss) }
+}
+
+proof fn a_lower_price_costs_no_more(better: Cloth, worse: Cloth, uses: Uses, part: Part) {
+  require better.price * worse.lot.sheets <= worse.price * better.lot.sheets
+  claim purchase_cost(better.price, better.lot, uses, part: part)
+    <= purchase_cost(worse.price, worse.lot, uses, part: part)
+
+  division_keeps_order(
+    better.price * part,
+    10 * better.lot.sheets * uses,
+    worse.price * part,
+    10 * worse.lot.sheets * uses,
+  )
 }
 
 // Rounding can make two such sheets cost the same, but it can't favor the worse one.
@@ -233,4 +278,35 @@ pub proof fn a_better_cloth_is_never_dearer(
   claim better.cost_per_use(tariff, loss) <= worse.cost_per_use(tariff, loss)
 
   more_washes_never_shorten_life(worse.washes, better.washes, loss)
+
+  spec more = expected_uses(better.washes, loss)
+  spec fewer = expected_uses(worse.washes, loss)
+  spec part = unrepaid(tariff.share, loss, fewer)
+  a_smaller_part_costs_no_more(
+    better.price,
+    better.lot,
+    unrepaid(tariff.share, loss, more),
+    more,
+    part,
+    fewer,
+  )
+  a_lower_price_costs_no_more(better, worse, fewer, part)
+  a_smaller_part_costs_no_more(
+    better.price,
+    better.lot,
+    whole_price,
+    better.washes * million,
+    whole_price,
+    worse.washes * million,
+  )
+  a_lower_price_costs_no_more(better, worse, worse.washes * million, whole_price)
+}
+
+pub proof fn a_dozen_costs_the_same(single: Cloth, dozen: Cloth, tariff: Tariff, loss: Loss) {
+  require single.lot is :each and dozen.lot is :dozen and dozen.price == 12 * single.price
+  require single.weight == dozen.weight and single.washes == dozen.washes
+  claim dozen.cost_per_use(tariff, loss) == single.cost_per_use(tariff, loss)
+
+  a_better_cloth_is_never_dearer(single, dozen, tariff, loss)
+  a_better_cloth_is_never_dearer(dozen, single, tariff, loss)
 }

@@ -1,7 +1,6 @@
 // The promises about the ranking and the order as a whole. Nothing here runs.
 import ./cost {
-  Cloth, Loss, Tariff, expected_uses, losses_shorten_life, million,
-  twelve_for_twelve_times_the_price,
+  Cloth, Loss, Tariff, a_dozen_costs_the_same, expected_uses, losses_shorten_life, million,
 }
 import ./doublings { a_dearer_cost_has_more_doublings }
 import ./hotel { Hotel }
@@ -232,6 +231,35 @@ pub proof fn losses_never_make_an_order_smaller(
   prove more.needed * expected_uses(cloth.washes, low) >= uses * million
 }
 
+// The trips aren't here, since `expected_uses` is never given the share.
+pub proof fn a_higher_share_only_saves_money(
+  cloth: Cloth,
+  case_size: CaseSize?,
+  low: Tariff,
+  high: Tariff,
+  loss: Loss,
+  uses: Demand,
+) {
+  spec before = Order(cloth, case_size, low, loss, uses)
+  spec after = Order(cloth, case_size, high, loss, uses)
+
+  require low.share <= high.share and high == Tariff { ..low, share: high.share }
+
+  claim cloth.cost_per_use(high, loss) <= cloth.cost_per_use(low, loss)
+  claim after == Order { ..before, running_cost: after.running_cost }
+  claim after.running_cost <= before.running_cost
+  claim cloth.bill(high, loss).wear == cloth.bill(low, loss).wear
+  claim cloth.bill(high, loss).losses == cloth.bill(low, loss).losses
+}
+
+pub proof fn with_no_losses_the_share_changes_nothing(a: Comparison, b: Comparison) {
+  require a.sheets == b.sheets and a.priorities == b.priorities
+  require b.tariff == Tariff { ..a.tariff, share: b.tariff.share }
+  claim a.costs(0) == b.costs(0)
+  claim a.scores(0) == b.scores(0)
+  claim a.places(0) == b.places(0)
+}
+
 spec fn counts_in(all: [Hotel]) -> (Int, Int) {
   complete = all.filter(hotel => hotel.is_complete())
   (complete.sum(hotel => hotel.sent else 0), complete.sum(hotel => hotel.missing else 0))
@@ -281,8 +309,9 @@ pub proof fn a_dozen_at_twelve_times_the_price_is_the_same(
   claim dozen.bill(tariff, loss) == single.bill(tariff, loss)
   claim Order(dozen, case_size, tariff, loss, uses) == Order(single, case_size, tariff, loss, uses)
 
-  twelve_for_twelve_times_the_price(single.price, dozen.price, expected_uses(single.washes, loss))
-  twelve_for_twelve_times_the_price(single.price, dozen.price, expected_uses(single.washes, 0))
+  a_dozen_costs_the_same(single, dozen, tariff, loss)
+  a_dozen_costs_the_same(single, dozen, Tariff { ..tariff, share: 0 }, loss)
+  a_dozen_costs_the_same(single, dozen, tariff, 0)
 }
 
 // Whether `b` is `a` in a case of any size, and perhaps by the dozen at twelve times the price.
@@ -303,4 +332,12 @@ pub proof fn dozens_and_cases_change_no_rank(a: Comparison, b: Comparison, loss:
   claim a.costs(loss) == b.costs(loss)
   claim a.scores(loss) == b.scores(loss)
   claim a.places(loss) == b.places(loss)
+
+  prove every at, sheet in a.sheets { a.costs(loss)[at] == b.costs(loss)[at] } by {
+    if sheet.figures() is some(one)
+        and b.sheets[at].figures() is some(other)
+        and one.cloth != other.cloth {
+      a_dozen_costs_the_same(one.cloth, other.cloth, a.tariff, loss)
+    }
+  }
 }
