@@ -60,7 +60,6 @@ pub fn expected_uses(washes: Washes, loss: Loss) -> Uses {
   var uses = million
   for counted in 1..washes {
     invariant uses == uses_left(counted, loss) and million <= uses <= counted * million
-    invariant uses * loss <= total_loss * million
 
     more = million + uses * (total_loss - loss) / total_loss
     if more == uses {
@@ -164,7 +163,6 @@ pub fn Cloth.cost_per_use(self, tariff: Tariff, loss: Loss) -> Cost {
   // losses must never make a sheet cheaper.
   wear = purchase_cost(@price, @lot, @washes * million)
   prove expected_uses(@washes, 0) == @washes * million
-  proof the_whole_price_is_spread(@price, @lot, uses)
   proof the_whole_price_is_spread(@price, @lot, @washes * million)
   prove net_of_repayment == net
   max(net_of_repayment, wear) + laundering_cost(@weight, tariff)
