@@ -20,7 +20,7 @@ It's written in Stet, whose pages are experimental. It has only been tried in Ch
 
 ## A question for the owner
 
-**May a lost sheet ever count as a gain?** Hotels repay a share of the price when new, but a sheet that vanishes is already part worn. So from a share of about 50%, they can repay more than going missing costs you, and taking all of it off would make a sheet cheaper as losses rise. Your brief says that must never happen, so **no more is taken off than going missing costs.** With a share of 100 and 0.5% lost, hotels are charged $67.50 for the twill in 1,000 uses, but "Repaid" is −$41.79, and the total is the $307.50 that it is with no losses. Wherever the share comes to less than "Going missing", all of it is taken off.
+**May a lost sheet ever count as a gain?** Hotels repay a share of the price when new, but a sheet that vanishes is already part worn. So from a share of about 50%, they can repay more than going missing costs you, and taking all of it off would make a sheet cheaper as losses rise. Your brief says that must never happen, so **no more is taken off than going missing costs.** With a share of 100 and 0.5% lost, hotels are charged $67.50 for the twill in 1,000 uses, but "Repaid" is −$41.79, and the total is the $307.50 that it is with no losses. The running costs leave that gain out too. Wherever the hotels' charge is less than "Going missing", all of it is taken off.
 
 ## How it's worked out
 
@@ -51,10 +51,12 @@ These must always hold, and are proved for every figure that the page accepts, i
 
 | Cost | Where, in site/src |
 |-|-|
-| Cost per use is the price over the expected trips, plus washing and drying by weight, and those two are never free. | cost.stet |
-| Raising losses never makes a sheet cheaper to use. | cost.stet |
+| Cost per use is the price over the expected trips, less what's repaid, plus washing and drying by weight, and those two are never free. With a share of 0, nothing is taken off. | cost.stet |
+| Raising losses never makes a sheet cheaper to use, whatever the share. | no_gain.stet |
+| Raising the share never makes a sheet dearer to use. It never changes its wearing out, going missing, sheets needed, cases or mill's bill. Nor can it change the trips, which are worked out without it. | promises.stet |
+| At 0% lost, the share changes no cost, score or place. | promises.stet |
 | A lower price for one sheet, a lighter cloth or more washes never makes a sheet dearer to use. | cost.stet |
-| In the ledger, washing and drying is weight times the rates, to the nearest cent. Wearing out is the price over the washes, to within a cent. Going missing is what losses add to the total. The three add up to the total exactly. | cost.stet |
+| In the ledger, washing and drying is weight times the rates, to the nearest cent. Wearing out is the price over the washes, to within a cent. Going missing is what losses add to the total before hotels repay. Repaid is the hotels' charge, to within a cent, or all of going missing if that's less. The columns add up to the total exactly. | cost.stet |
 
 | Ranking | Where |
 |-|-|
@@ -62,7 +64,7 @@ These must always hold, and are proved for every figure that the page accepts, i
 | Whether one complete sheet is ahead of, level with or behind another never depends on any third sheet, at any loss rate. | promises.stet |
 | When cost has a weight, of two sheets with the same marks the cheaper to use is ahead, even by a millionth, and however dear both are. | promises.stet |
 | A sheet's place is one more than the number of sheets that score higher. So it's ahead of another exactly when it outscores it. | ranking.stet, promises.stet |
-| Changing the value of something that's weighted at zero changes no score and no place. With cost at zero, that covers prices, each or a dozen, weights, washes, rates and losses. It doesn't cover erasing a figure, which makes its sheet incomplete. | promises.stet |
+| Changing the value of something that's weighted at zero changes no score and no place. With cost at zero, that covers prices, each or a dozen, weights, washes, rates, the share and losses. It doesn't cover erasing a figure, which makes its sheet incomplete. | promises.stet |
 | A sheet with a missing figure has no score and no place. Wherever it is in the list, the others have the scores and places that they'd have without it. | ranking.stet, promises.stet |
 | A sheet never outscores one that's as cheap to use and is marked as well on both counts. | promises.stet |
 | The standings have each complete sheet exactly once, best first, with its own figures, cost, score and place. | standings.stet |
@@ -97,7 +99,7 @@ These must always hold, and are proved for every figure that the page accepts, i
 | Changing the book | Where |
 |-|-|
 | Entering a figure sets that figure of that sheet to what the text is read as in the book's currency, and changes nothing else. | entry.stet, book.stet |
-| Renaming, adding or removing a sheet does just that, and so does setting each or a dozen, a case's size, the weights, rates or units. None of them touches the hotels or weeks, and nor does **Start afresh**. Adding is only refused when the book is full, and no two sheets share a thread. | book.stet |
+| Renaming, adding or removing a sheet does just that, and so does setting each or a dozen, a case's size, the weights, rates, share or units. None of them touches the hotels or weeks, and nor does **Start afresh**, which keeps the share too. Adding is only refused when the book is full, and no two sheets share a thread. | book.stet |
 | Renaming, adding or removing a hotel does just that, and so does entering a count. Adding is only refused at 40. | hotels.stet |
 | **Start afresh** and **Restore the samples** only act after a yes. Stet's claims about a page's handlers are experimental. | app.stet |
 
@@ -106,7 +108,7 @@ No figures can cause a panic, such as an overflow, in working out the standings,
 The proofs stop at the values that the views are given. These are only tested:
 
 - **All that's drawn, and how the controls are wired.** That includes putting a score on the scale of 100, which sheet and figure a field sends its text to, and which sheet and rates a view asks about. Page tests read back the winner, the standings, the swatches, the chart, the ledger, the hotels and the order, and compare them with answers that were worked out separately.
-- **Reading what's typed.** It's only proved that the number is within its limits. For a sheet's five figures and the rates, tests read back every value, and type each sign in each currency. They compare short texts for those figures with a plain model. Counts, weeks and cases are tried with good and bad examples.
+- **Reading what's typed.** It's only proved that the number is within its limits. For a sheet's five figures and the rates, tests read back every value, and type each sign in each currency. They compare short texts for those figures with a plain model. Counts, weeks and cases are tried with good and bad examples, and the share with every value and some bad examples.
 - **That a field shows the figure that counts,** or says that its text is refused, including after a change of currency.
 - **The wording.** The claims take on trust what a title is before its thread is added, and how titles are joined, and say nothing of why a lead is safe or what the winner costs over the cheapest. They don't cover the order's sentence, when it has a warning, what it says is lacking, or why a hotel is incomplete.
 - **The chart's lines and axis.**
@@ -135,7 +137,7 @@ One rule is checked as the page runs. A saved book is tested against the limits,
 - **Costs that are equal to the millionth tie,** so between two very like sheets a tie can come and go as losses rise.
 - **Equal scores share a place,** since a tie-break could let in something that's weighted at zero. A sheet only gives up first place when it's beaten. With everything weighted at zero, there's no winner.
 - **The slider stops at 10%,** but the winner's sentence looks as far as 100%, and at lower rates too.
-- **The ledger rounds to cents.** Washing and drying shows as 0.00 if it's under half a cent for 1,000 uses, which takes a weight of 0.002 or less. It's still in the cost that's scored. Wearing out can show as 0.00 too, at under 12 cents a dozen.
+- **The ledger rounds to cents.** Washing and drying shows as 0.00 if it's under half a cent for 1,000 uses, which takes a weight of 0.002 or less. It's still in the cost that's scored. Wearing out can show as 0.00 too, at under 12 cents a dozen. "Repaid" can be rounded either way, so that its line adds up.
 - **Costs are cut to a millionth,** so a price of a cent a dozen adds nothing to the cost of a sheet that makes over 833 trips.
 - **Units are labels.** Choosing euros or kilograms converts nothing, and changes no figure. So text that was refused for its sign has to be typed again once the book is in that currency, and until then its field is blank, or shows the rate in use.
 - **Only the book as it stands and the loss rate are saved.** A mistyped figure is blank after a reload, and a removed sheet or hotel can only be put back while its notice shows.
@@ -144,7 +146,7 @@ One rule is checked as the page runs. A saved book is tested against the limits,
 
 ## The code
 
-The rules have no vars or views, and build on each other in this order: cost, doublings, sheet, titles, ranking, standings, handover, hotel, order, hotels and verdict. book.stet is what's saved, state.stet holds it, and site/src/views draws it.
+The rules have no vars or views, and build on each other in this order: cost, doublings, sheet, titles, ranking, standings, handover, hotel, order, hotels and verdict. promises.stet and no_gain.stet only hold proofs. book.stet is what's saved, state.stet holds it, and site/src/views draws it.
 
 The page uses Stet's look, data table, tabs, dialog, toasts, tooltips and icons. It leaves three parts that might have fitted:
 

@@ -1,4 +1,4 @@
-// Where each sheet's cost per use comes from, the rates for washing and drying, and hotels' share.
+// Where each sheet's cost per use comes from, the washing and drying rates, and what hotels repay.
 import fields
 import extra/data_table
 import ../cost { Bill, Rate, Tariff, Uses, expected_uses }
