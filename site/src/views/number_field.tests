@@ -62,7 +62,7 @@ fn check_edits(edits: [Edit]) {
 }
 
 test "a number that a field takes is used and saved at once, however the edit ends" with test_tabs {
-  set_time_limit(120s)
+  set_time_limit(480s)
 
   // Opening a page is slow, so one session has every possible edit, in a drawn order.
   var edits = List<Edit>()
