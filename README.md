@@ -47,35 +47,37 @@ A hotel is complete when it has both counts, and no more missing than sent. Only
 
 ## The rules, and what's proved
 
-These must always hold, and are proved for every figure that the page accepts, in the same whole-number arithmetic that it runs.
+These must always hold, and are proved for every figure that the page accepts, in the same whole-number arithmetic that it runs. What's only tested is listed after them.
+
+The *book* is all that you've entered. Each sheet in it has its own color, or *thread*, such as madder. Its *title* is what the page calls it: its name, followed by its thread if two names match.
 
 | Cost | Where, in site/src |
 |-|-|
 | Cost per use is the price over the expected trips, less what's repaid, plus washing and drying by weight, and those two are never free. With a share of 0, nothing is taken off. | cost.stet |
-| Raising losses never makes a sheet cheaper to use, whatever the share. | no_gain.stet |
-| Raising the share never makes a sheet dearer to use. It never changes its wearing out, going missing, sheets needed, cases or mill's bill. Nor can it change the trips, which are worked out without it. | promises.stet |
+| Raising losses never makes a sheet cheaper to use, whatever the share. The cost leaves out anything that hotels repay beyond what going missing costs. | no_gain.stet |
+| Raising the share never makes a sheet dearer to use. It never changes the sheet's trips, its costs for wearing out and going missing, or its order's sheets, cases and mill's bill. | promises.stet |
 | At 0% lost, the share changes no cost, score or place. | promises.stet |
-| A lower price for one sheet, a lighter cloth or more washes never makes a sheet dearer to use. | cost.stet |
+| A lower price per sheet, a lighter cloth or more washes never makes a sheet dearer to use. | cost.stet |
 | In the ledger, washing and drying is weight times the rates, to the nearest cent. Wearing out is the price over the washes, to within a cent. Going missing is what losses add to the total before hotels repay. Repaid is the hotels' charge, to within a cent, or all of going missing if that's less. The columns add up to the total exactly. | cost.stet |
 
 | Ranking | Where |
 |-|-|
-| Each part of a score follows the formula above, with a whole-number logarithm. The cheapest sheet gets exactly 100 for cost, and twice any sheet's cost gets exactly 50 less than it. | ranking.stet, promises.stet |
+| Each part of a score follows the formula above, with a whole-number logarithm. The cheapest sheet gets exactly 100 for cost. A sheet that's twice as dear to use as another gets exactly 50 less. | ranking.stet, promises.stet |
 | Whether one complete sheet is ahead of, level with or behind another never depends on any third sheet, at any loss rate. | promises.stet |
 | When cost has a weight, of two sheets with the same marks the cheaper to use is ahead, even by a millionth, and however dear both are. | promises.stet |
 | A sheet's place is one more than the number of sheets that score higher. So it's ahead of another exactly when it outscores it. | ranking.stet, promises.stet |
-| Changing the value of something that's weighted at zero changes no score and no place. With cost at zero, that covers prices, each or a dozen, weights, washes, rates, the share and losses. It doesn't cover erasing a figure, which makes its sheet incomplete. | promises.stet |
+| Changing the value of something that's weighted at zero changes no score and no place. With cost at zero, that covers all that goes into cost per use, including the share and losses. It doesn't cover erasing a figure, which makes its sheet incomplete. | promises.stet |
 | A sheet with a missing figure has no score and no place. Wherever it is in the list, the others have the scores and places that they'd have without it. | ranking.stet, promises.stet |
 | A sheet never outscores one that's as cheap to use and is marked as well on both counts. | promises.stet |
 | The standings have each complete sheet exactly once, best first, with its own figures, cost, score and place. | standings.stet |
 
 | The winner | Where |
 |-|-|
-| If anything has a weight, the winners are exactly the complete sheets that none outscores, and there's one whenever a sheet is complete. If nothing has, there's none. | standings.stet, promises.stet |
+| The winners are exactly the complete sheets with the top score, so there's a winner whenever a sheet is complete. But if everything is weighted at zero, there's none. | standings.stet, promises.stet |
 | If only cost has a weight, no complete sheet is cheaper to use than a winner. | promises.stet |
-| The winner's sentence gives the nearest rates above and below the slider's at which it isn't first, in steps of 0.1% from 0% to 100%. If it gives none, there's none. | handover.stet, verdict.stet |
+| The winner's sentence gives the nearest rates above and below the slider's at which it isn't first, in steps of 0.1% from 0% to 100%. If it gives no such rate, the sheet is first at every one. | handover.stet, verdict.stet |
 | The sheets that it says take over are the winners at that rate. There's at least one, and each scores higher there than the sheet that gives way. | verdict.stet, promises.stet |
-| The stretches of the chart's "Wins" band cover each rate once, and each has exactly the sheets that win at every rate in it. The band is only empty if there's no winner. | curves.stet |
+| At each rate on the chart, the "Wins" band has exactly the sheets that win there. The band is only empty if there's no winner. | curves.stet |
 
 | Hotels | Where |
 |-|-|
@@ -86,31 +88,34 @@ These must always hold, and are proved for every figure that the page accepts, i
 | Quotes and the order | Where |
 |-|-|
 | The uses, the sheets needed, the cases, the sheets bought, the bill and the running cost follow the formulas above, each with its own sheet's figures and case. | order.stet |
-| An order covers the uses, and one case fewer (or one sheet, if it's sold singly) wouldn't. That's with each sheet making its average trips at the slider's rate. | order.stet |
+| An order covers the uses, and one case fewer (or one sheet, if it's sold singly) wouldn't. That's for the complete hotels only, with each sheet making its average trips at the slider's rate. Your real rate may be higher, even if it rounds to the slider's. | order.stet |
 | Raising losses never makes a sheet's order smaller, in sheets, in cases or in its bill. | promises.stet |
 | A dozen at twelve times the price gives exactly the same costs, ledger, scores, places and order. | promises.stet |
 | At a given loss rate, case sizes never change a cost per use, a score or a place. Nor can hotels or weeks, which the ranking is never given. | promises.stet |
 
 | Titles and bars | Where |
 |-|-|
-| No two sheets of a book have the same title. A thread is added exactly where a title would otherwise match another sheet's, with or without that one's thread. | titles.stet |
+| No two sheets have the same title, character for character, and a thread is only added where titles would match. Titles that differ only in their spaces get no thread, and can still look the same on the page. | titles.stet |
 | A bar's parts add up to its score, or to nothing if that's below zero. So a lower score never has a longer bar. | bar.stet |
 
 | Changing the book | Where |
 |-|-|
-| Entering a figure sets that figure of that sheet to what the text is read as in the book's currency, and changes nothing else. | entry.stet, book.stet |
-| Renaming, adding or removing a sheet does just that, and so does setting each or a dozen, a case's size, the weights, rates, share or units. None of them touches the hotels or weeks, and nor does **Start afresh**, which keeps the share too. Adding is only refused when the book is full, and no two sheets share a thread. | book.stet |
-| Renaming, adding or removing a hotel does just that, and so does entering a count. Adding is only refused at 40. | hotels.stet |
+| Entering one of a sheet's figures sets it to the number that was read, or leaves it missing if the text was refused. Nothing else changes. | entry.stet, book.stet |
+| Renaming, adding or removing a sheet changes nothing else. Nor does choosing each or a dozen, or entering a case's size. Adding is only refused when the book is full, and no two sheets share a thread. | book.stet |
+| The settings come in three groups: the weights, the rates with the share, and the units. Changing one group changes nothing outside it. | book.stet |
+| **Start afresh** changes only the sheets. It keeps the hotels, the weeks and every setting. | book.stet |
+| Renaming, adding or removing a hotel, or entering a count, changes nothing else in the list. Adding is only refused at 40. | hotels.stet |
 | **Start afresh** and **Restore the samples** only act after a yes. Stet's claims about a page's handlers are experimental. | app.stet |
 
 No figures can cause a panic, such as an overflow, in working out the standings, the winners, the sentence's rates, the band, the titles, a bar, a line's costs in the ledger, a loss rate or an order.
 
-The proofs stop at the values that the views are given. These are only tested:
+The proofs stop at the figures that the page is given to draw. These are only tested:
 
 - **All that's drawn, and how the controls are wired.** That includes putting a score on the scale of 100, which sheet and figure a field sends its text to, and which sheet and rates a view asks about. Page tests read back the winner, the standings, the swatches, the chart, the ledger, the hotels and the order, and compare them with answers that were worked out separately.
+- **That changing a setting keeps the others in its group,** so that a new washing rate leaves the share alone, for example. Setting the weeks isn't proved either.
 - **Reading what's typed.** It's only proved that the number is within its limits. For a sheet's five figures and the rates, tests read back every value, and type each sign in each currency. They compare short texts for those figures with a plain model. Counts, weeks and cases are tried with good and bad examples, and the share with every value and some bad examples.
 - **That a field shows the figure that counts,** or says that its text is refused, including after a change of currency.
-- **The wording.** The claims take on trust what a title is before its thread is added, and how titles are joined, and say nothing of why a lead is safe or what the winner costs over the cheapest. They don't cover the order's sentence, when it has a warning, what it says is lacking, or why a hotel is incomplete.
+- **The wording.** That includes the order's sentence with its figures, its warning that the order may fall short, and what the winner costs over the cheapest. It also includes how a name becomes a title, how titles are joined, and the reasons given for a safe lead, a missing order or an incomplete hotel.
 - **The chart's lines and axis.**
 - **That the rounded count of trips stays close to the exact series,** which is compared with a floating-point model.
 - **That the logarithm is close between doublings.** Tests find it within 0.0002 of a point of the floating-point one, where 0.005 is allowed.
