@@ -176,3 +176,42 @@ test "with no complete sheet or hotel, the order says all that it lacks" {
   expect slip(tab) == ["There’s no order to recommend yet. It needs a hotel’s counts."]
   expect uses_shown(tab) == "" and orders(tab).is_empty()
 }
+
+test "a mistyped count leaves its hotel out, and the order says so until it's corrected" {
+  without_grand = "The order may fall short. It leaves out The Grand, which is incomplete."
+  tab = open_tab("/")
+  tab.type("Sheets sent, The Grand", "62 400")
+  expect slip(tab) == [
+    "Order 23 cases of Heritage Twill: 552 sheets, for $7,452.00.",
+    without_grand,
+    "The slider is at 0.5%, but your overall rate is 0.9%.",
+  ]
+  tab.click("0.9%, order at your overall rate")
+  if each(false, true) { tab.reload() }
+  expect slip(tab)
+    == ["Order 34 cases of Heritage Twill: 816 sheets, for $11,016.00.", without_grand]
+  tab.type("Sheets sent, The Grand", "62400")
+  tab.click("0.5%, order at your overall rate")
+  expect slip(tab) == [twill_sentence]
+}
+
+test "up to three hotels that are left out are named, and more are counted" {
+  tab = open_tab("/")
+  tab.type("Sheets missing, Airport Lodge", "10401")
+  for left_out in [
+    "Airport Lodge, which is",
+    "Airport Lodge and Hotel 4, which are",
+    "Airport Lodge, Hotel 4 and Hotel 5, which are",
+    "4 hotels, which are",
+  ] {
+    if left_out != "Airport Lodge, which is" { tab.click("Add a hotel") }
+    expect slip(tab) == [
+      "Order 51 cases of Heritage Twill: 1,224 sheets, for $16,524.00.",
+      "The order may fall short. It leaves out {left_out} incomplete.",
+      "The slider is at 0.5%, but your overall rate is 0.3%.",
+    ]
+  }
+
+  for name in ["The Grand", "Quayside Inn"] { tab.type("Sheets sent, {name}", "") }
+  expect slip(tab) == ["There’s no order to recommend yet. It needs a hotel’s counts."]
+}
