@@ -1,4 +1,10 @@
+import json
+import random
 import test_tabs { BrowserTab, css, open_tab }
+import ../book { Book }
+import ../hotel { Hotel }
+import ../hotels { Hotels }
+import ../ranking { Priorities }
 
 with test_tabs
 
@@ -214,4 +220,57 @@ test "up to three hotels that are left out are named, and more are counted" {
 
   for name in ["The Grand", "Quayside Inn"] { tab.type("Sheets sent, {name}", "") }
   expect slip(tab) == ["There’s no order to recommend yet. It needs a hotel’s counts."]
+}
+
+// Each kind of line in the list of hotels, and whether the order is for its sheets too.
+table Counts   | sent: Int? | missing: Int? | is_ordered_for: Bool {
+  none_missing | 1000       | 0             | true
+  all_missing  | 50         | 50            | true
+  blank        | none       | none          | false
+  only_sent    | 1000       | none          | false
+  only_missing | none       | 0             | false
+  one_too_many | 50         | 51            | false
+}
+
+test "no order is listed without one warning of the hotels that it leaves out" {
+  set_time_limit(120s)
+
+  var rng = random.new(1)
+  tab = open_tab("/")
+  for _ in 0..60 {
+    lines = List.filled_by(rng.below(8), _ => Counts.all[rng.below(Counts.all.size)])
+    var drawn = Book.of_samples(), left_out = List<Text>()
+    drawn.hotels = Hotels()
+    for at, line in lines {
+      _ = drawn.hotels.insert(Hotel {
+        name: "Inn {9 - at}",
+        sent: line.sent,
+        missing: line.missing,
+      })
+
+      if not line.is_ordered_for { left_out.push("Inn {9 - at}") }
+    }
+
+    // With no weights there's no winner, but each sheet's order is still listed.
+    match rng.below(4) {
+      0 => drawn.set_priorities(Priorities { cost: 0, feel: 0, ironing: 0 })
+      1 => drawn.clear_sheets()
+      else => {}
+    }
+
+    tab.store(:local, "book", json.encode(drawn))
+    tab.type(slider, "{rng.below(101)}")
+    words = slip(tab).join(" ")
+    is_short = not orders(tab).is_empty() and not left_out.is_empty()
+    warnings = words.split_text("may fall short").list().size - 1
+    expect (words, words.contains("leaves out")) == (words, is_short)
+    expect if is_short { warnings == 1 } else { warnings <= 1 }
+    if not is_short { continue }
+    named = words.split_text("Inn ").list()[1..].map(rest => "Inn {rest[..1]}")
+    if left_out.size <= 3 {
+      expect named == left_out
+    } else {
+      expect named.is_empty() and words.contains(" {left_out.size} hotels")
+    }
+  }
 }
