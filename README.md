@@ -82,6 +82,7 @@ The *book* is all that you've entered. Each sheet in it has its own color, or *t
 | Hotels | Where |
 |-|-|
 | A hotel counts exactly when it's complete. Its rate, and the overall one, follow the formula above. | hotel.stet, hotels.stet |
+| The hotels that are found to be left out of the order are exactly the incomplete ones, in the list's order. | hotels.stet |
 | The sheets named beside a hotel are exactly the winners at its rate. An incomplete hotel has none. | hotel.stet |
 | Splitting a hotel's counts over two complete lines, anywhere in the list, changes neither total. The overall rate and every order come from those totals, so they don't change either. | promises.stet |
 
@@ -115,6 +116,7 @@ The proofs stop at the figures that the page is given to draw. These are only te
 - **That changing a setting keeps the others in its group,** so that a new washing rate leaves the share alone, for example. Setting the weeks isn't proved either.
 - **Reading what's typed.** It's only proved that the number is within its limits. For a sheet's five figures and the rates, tests read back every value, and type each sign in each currency. They compare short texts for those figures with a plain model. Counts, weeks and cases are tried with good and bad examples, and the share with every value and some bad examples.
 - **That a field shows the figure that counts,** or says that its text is refused, including after a change of currency.
+- **That no order is listed without a warning while a hotel is left out of it.** A page test draws books with every kind of incomplete hotel, and reads the words beside the order.
 - **The wording.** That includes the order's sentence with its figures, its warning that the order may fall short, and what the winner costs over the cheapest. It also includes how a name becomes a title, how titles are joined, and the reasons given for a safe lead, a missing order or an incomplete hotel.
 - **The chart's lines and axis.**
 - **That the rounded count of trips stays close to the exact series,** which is compared with a floating-point model.
@@ -133,6 +135,7 @@ One rule is checked as the page runs. A saved book is tested against the limits,
 - **A case of 1 is still a case.** A sheet is only sold singly if its case's size is blank or refused.
 - **A hotel with no name goes by its line,** as in "Hotel 4", in labels and in the notice of its removal. Two with one name are followed by their lines.
 - **The orders are listed best sheet first.** With no complete hotel there are no uses, so none is listed.
+- **While an order is listed and a hotel is incomplete,** even a blank line, the order says that it may fall short. It names up to three such hotels, in the list's order, and for more it gives how many. The warning about the slider follows, without saying "may fall short" again.
 - **Pressing a hotel's rate, or the overall one, doesn't scroll to the slider,** so the order stays in view.
 - **If the overall rate is past 10%,** the slider can't reach it, so the order always has its warning.
 - **A price or a rate may begin with the book's own sign,** with or without a space after it. Any other sign is refused, and so is a sign on any other figure.

@@ -100,6 +100,21 @@ pub fn Hotels.overall(self) -> Tally? {
   if sent == 0 { none } else { Tally { sent, missing } }
 }
 
+// Returns the positions of the hotels that no order is for, in the list's order.
+pub fn Hotels.left_out(self) -> List<Size> {
+  claim every at, hotel in @all { result.has(at) == not hotel.is_complete() }
+  claim every at in result { at < @all.size }
+  claim every i in 1..result.size { result[i - 1] < result[i] }
+  claim never panics
+
+  var positions = List<Size>()
+  for at, hotel in @all {
+    if hotel.tally() is none { positions.push(at) }
+  }
+
+  positions
+}
+
 // Returns what labels and notices call the hotel at a position.
 pub fn Hotels.title(self, at: Size) -> Text {
   require at < @all.size

@@ -10,12 +10,18 @@ import ../verdict
 import ./loss_button { LossButton }
 import ./number_field { RequiredField }
 
+// Past this many, the hotels that an order leaves out are only counted.
+const most_named = 3
+
 fn orders_of(standings: [Standing]) -> List<SheetOrder> {
   uses = state.demand else return []
   orders_for(standings, state.comparison, state.loss, uses)
 }
 
 pub view OrderForm() {
+  live lines = orders_of(state.standings)
+  live left_out = if @lines.is_empty() { [] } else { state.hotels.left_out() }
+
   <header class="leaf-heading">
     <h2>"The order"</h2>
     <p>"It replaces what wears out or vanishes, and doesn’t buy a first stock."</p>
@@ -40,11 +46,12 @@ pub view OrderForm() {
   </div>
   <div class="slip" tabindex="-1">
     <Recommendation/>
+    if not @left_out.is_empty() { <LeftOut positions={@left_out}/> }
     if state.overall is some(tally) and tally.loss() != state.loss {
-      <Mismatch overall={tally.loss()}/>
+      <Mismatch overall={tally.loss()} has_warned={not @left_out.is_empty()}/>
     }
   </div>
-  <EveryOrder/>
+  <EveryOrder lines={@lines}/>
 }
 
 view Recommendation() {
@@ -67,9 +74,26 @@ fn what_is_lacking() -> List<Text> {
   lacking
 }
 
-view Mismatch(overall: Loss) {
+view Warning() {
+  <strong>"The order may fall short. "</strong>
+}
+
+view LeftOut(positions: [Size]) {
+  live hotels = if positions.size > most_named {
+    "{positions.size} hotels"
+  } else {
+    display.series(positions.map(at => state.hotels.title(at)))
+  }
+
+  <p class="short">
+    <Warning/>
+    "It leaves out {@hotels}, which {if positions.size == 1 { "is" } else { "are" }} incomplete."
+  </p>
+}
+
+view Mismatch(overall: Loss, has_warned: Bool) {
   <p class="mismatch" class.short={overall > state.loss}>
-    if overall > state.loss { <strong>"The order may fall short. "</strong> }
+    if overall > state.loss and not has_warned { <Warning/> }
     "The slider is at {display.percent(state.loss)}, but your overall rate is "
     <LossButton rate={overall} name="order at your overall rate"/>
     "."
@@ -88,7 +112,7 @@ view WeeksField(label: Str, weeks: Int, on.set: Int) {
   />
 }
 
-view EveryOrder() {
+view EveryOrder(lines: [SheetOrder]) {
   live columns = [
     data_table.column("title", "Sheet", cell_class: "wrap"),
     data_table.column("order.needed", "Sheets needed"),
@@ -97,11 +121,10 @@ view EveryOrder() {
     data_table.column("order.bill", "The mill’s bill"),
     data_table.column("order.running_cost", "Running cost"),
   ]
-  live lines = orders_of(state.standings)
-  live table = data_table.table(@lines, line => line.thread.name, @columns)
-  live is_crowded = @lines.any(line => line.order.running_cost >= 1_000_000_000)
+  live table = data_table.table(lines, line => line.thread.name, @columns)
+  live is_crowded = lines.any(line => line.order.running_cost >= 1_000_000_000)
 
-  if @lines.is_empty() { return }
+  if lines.is_empty() { return }
   <data_table.Table
     table={@table}
     label="Each sheet’s order"
