@@ -120,6 +120,33 @@ test "two sheets with one name are told apart wherever the page names them" {
   expect not tab.screen().contains("(madder)")
 }
 
+test "names that differ only in their spaces are told apart, and stay as they were typed" {
+  (indigo, madder) = ("Heritage Twill (indigo)", "Heritage Twill (madder)")
+  tab = open_tab("/")
+  for name in ["Heritage  Twill", "Heritage\u{a0}Twill", "Heritage Twill\u{a0}"] {
+    tab.type(slider, "5")
+    tab.type("Name of the madder sheet", name)
+    expect tab.texts(css(".winner h2, .outlook"))
+      == [indigo, "It would give up first place to {madder} if losses rose to 1.7% a trip."]
+    tab.type(slider, "20")
+    expect tab.is_visible("Order 130 cases of {madder}: 4,680 sheets, for $43,056.00.")
+    expect tab.value("Name of the madder sheet") == name
+  }
+
+  for name in ["HeritageTwill", "heritage twill"] {
+    tab.type("Name of the madder sheet", name)
+    expect tab.texts(css(".race .title"))[..2] == ["Heritage Twill", name]
+  }
+}
+
+test "hotels whose names differ only in their spaces go by their lines" {
+  tab = open_tab("/")
+  tab.type("Name of hotel 2", "The  Grand")
+  expect tab.value("Sheets sent, The Grand (line 1)") == "62,400"
+  expect tab.value("Sheets sent, The Grand (line 2)") == "31,200"
+  expect tab.value("Name of hotel 2") == "The  Grand"
+}
+
 test "an incomplete namesake counts too, and the brackets go when it's removed" {
   tab = open_tab("/")
   tab.type("Name of the ochre sheet", "Everyday Muslin")
