@@ -1,3 +1,5 @@
+import ./names { plain_and_respaced }
+
 fn list_of(all: [Hotel]) -> Hotels {
   var hotels = Hotels()
   for hotel in all { _ = hotels.insert(hotel) }
@@ -33,4 +35,14 @@ test "a hotel goes by its line if it has no name, or shares one" {
   hotels = list_of(["Inn", " ", " Inn ", "Lodge"].map(name => Hotel { name }))
   expect List.filled_by(4, at => hotels.title(at))
     == ["Inn (line 1)", "Hotel 2", "Inn (line 3)", "Lodge"]
+}
+
+fn titled(names: [Text]) -> List<Text> {
+  hotels = list_of(names.map(name => Hotel { name }))
+  List.filled_by(names.size, at => hotels.title(at))
+}
+
+test "the kind and number of spaces in the names change no hotel's title" (seed: Int) {
+  (plain, respaced) = plain_and_respaced(seed)
+  expect titled(respaced) == titled(plain)
 }

@@ -1,4 +1,5 @@
 // What the page calls each sheet.
+import ./names { is_single_spaced }
 import ./sheet { Sheet }
 
 fn plain_title(sheet: Sheet) -> Text {
@@ -31,7 +32,8 @@ pub fn titles_of(sheets: [Sheet]) -> List<Text> {
       == if would_clash(sheets, result, at) { with_thread(sheet) } else { plain_title(sheet) }
   }
 
-  // The owner can always tell which sheet to order.
+  // The owner can always tell which sheet to order, and never has to go by the spaces.
+  claim every title in result { is_single_spaced(title) }
   claim every at, sheet in sheets {
     every i, other in sheets { sheet.thread == other.thread or result[at] != result[i] }
   }

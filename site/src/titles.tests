@@ -1,6 +1,7 @@
+import ./names { plain_and_respaced }
 import ./sheet { Thread }
 
-fn titled(names: [Str]) -> List<Text> {
+fn titled(names: [Text]) -> List<Text> {
   titles_of(List.filled_by(names.size, at => Sheet { thread: Thread.all[at], name: names[at] }))
 }
 
@@ -19,4 +20,9 @@ test "a name that was typed with a thread only gets another if it clashes" {
   expect titled(["A", "A (indigo)"]) == ["A", "A (indigo)"]
   expect titled(["A (moss) (madder)", "A (moss)", "A", "A"])
     == ["A (moss) (madder) (indigo)", "A (moss) (madder)", "A (moss)", "A (ochre)"]
+}
+
+test "the kind and number of spaces in the names change no title" (seed: Int) {
+  (plain, respaced) = plain_and_respaced(seed)
+  expect titled(respaced) == titled(plain)
 }
