@@ -96,7 +96,8 @@ The *book* is all that you've entered. Each sheet in it has its own color, or *t
 
 | Titles and bars | Where |
 |-|-|
-| No two sheets have the same title, character for character, and a thread is only added where titles would match. Titles that differ only in their spaces get no thread, and can still look the same on the page. | titles.stet |
+| No two sheets have the same title, or titles that differ only in the kind or length of their runs of spaces, or in spaces at their ends. A thread is only added where titles would match. | titles.stet, names.stet |
+| Evening out a name's spaces keeps all its other characters, in order. | names.stet |
 | A bar's parts add up to its score, or to nothing if that's below zero. So a lower score never has a longer bar. | bar.stet |
 
 | Changing the book | Where |
@@ -117,7 +118,7 @@ The proofs stop at the figures that the page is given to draw. These are only te
 - **Reading what's typed.** It's only proved that the number is within its limits. For a sheet's five figures and the rates, tests read back every value, and type each sign in each currency. They compare short texts for those figures with a plain model. Counts, weeks and cases are tried with good and bad examples, and the share with every value and some bad examples.
 - **That a field shows the figure that counts,** or says that its text is refused, including after a change of currency.
 - **That no order is listed without a warning while a hotel is left out of it.** A page test draws books with every kind of incomplete hotel, and reads the words beside the order.
-- **The wording.** That includes the order's sentence with its figures, its warning that the order may fall short, and what the winner costs over the cheapest. It also includes how a name becomes a title, how titles are joined, and the reasons given for a safe lead, a missing order or an incomplete hotel.
+- **The wording.** That includes the order's sentence with its figures, its warning that the order may fall short, and what the winner costs over the cheapest. It also includes how a name becomes a title, which characters are spaces, that words stay apart, what a hotel is called, how titles are joined, and the reasons given for a safe lead, a missing order or an incomplete hotel.
 - **The chart's lines and axis.**
 - **That the rounded count of trips stays close to the exact series,** which is compared with a floating-point model.
 - **That the logarithm is close between doublings.** Tests find it within 0.0002 of a point of the floating-point one, where 0.005 is allowed.
@@ -128,7 +129,8 @@ One rule is checked as the page runs. A saved book is tested against the limits,
 ## Where the brief is silent
 
 - **A name isn't a figure,** so a sheet can win without one.
-- **Sheets whose titles would be exactly the same** are each followed by their thread, as in "Heritage Twill (madder)", whether they're complete or not. A sheet that was named "Heritage Twill (madder)" then gets its thread too. Capitals and inner spaces count as differences. The names stay as they were typed, and the notice of a removal uses the title that the sheet had.
+- **Sheets whose titles would be the same** are each followed by their thread, as in "Heritage Twill (madder)", whether they're complete or not. A sheet that was named "Heritage Twill (madder)" then gets its thread too. The notice of a removal uses the title that the sheet had.
+- **In the name of a sheet or a hotel, any run of spaces counts as one,** and spaces at either end count as none. That covers every kind, including no-break and zero-width spaces, and a title has one plain space for each run. Capitals still differ, and the names stay as they were typed.
 - **A missing figure keeps a sheet out,** even when it's weighted at zero.
 - **Text that isn't a valid figure counts as missing.** Every number counts and is saved as it's typed. A washing or drying rate can't be blank or zero, nor can a number of weeks, and the share can't be blank. So there the value from before the edit stands, and the page says so.
 - **In a hotel's count, a comma only sets off thousands.** So "10,40" and "0,400" are refused, and so is any point. In every other figure, including weeks and a case's size, a comma is a decimal point.
@@ -154,7 +156,7 @@ One rule is checked as the page runs. A saved book is tested against the limits,
 
 ## The code
 
-The rules have no vars or views, and build on each other in this order: cost, doublings, sheet, titles, ranking, standings, handover, hotel, order, hotels and verdict. promises.stet and no_gain.stet only hold proofs. book.stet is what's saved, state.stet holds it, and site/src/views draws it.
+The rules have no vars or views, and build on each other in this order: cost, doublings, sheet, names, titles, ranking, standings, handover, hotel, order, hotels and verdict. promises.stet and no_gain.stet only hold proofs. book.stet is what's saved, state.stet holds it, and site/src/views draws it.
 
 The page uses Stet's look, data table, tabs, dialog, toasts, tooltips and icons. It leaves three parts that might have fitted:
 

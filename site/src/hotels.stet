@@ -2,6 +2,7 @@
 import json { Json }
 import ./entry { Count }
 import ./hotel { Hotel, Tally, max_hotels }
+import ./names { single_spaced }
 import ./units { Currency }
 
 // The page knows a hotel by its id, so no two may have the same one.
@@ -119,7 +120,11 @@ pub fn Hotels.left_out(self) -> List<Size> {
 pub fn Hotels.title(self, at: Size) -> Text {
   require at < @all.size
 
-  name = @all[at].name.trim()
+  name = single_spaced(@all[at].name)
   if name.is_empty() { return "Hotel {at + 1}" }
-  if @all.count(hotel => hotel.name.trim() == name) > 1 { "{name} (line {at + 1})" } else { name }
+  if @all.count(hotel => single_spaced(hotel.name) == name) > 1 {
+    "{name} (line {at + 1})"
+  } else {
+    name
+  }
 }

@@ -1,12 +1,22 @@
 // What the page calls each sheet.
-import ./names { is_single_spaced }
+import ./names { is_single_spaced, one_space_joins, single_spaced }
 import ./sheet { Sheet }
 
 fn plain_title(sheet: Sheet) -> Text {
-  if sheet.name.is_blank() { "Unnamed {sheet.thread.name} sheet" } else { sheet.name.trim() }
+  claim is_single_spaced(result) and not result.is_empty()
+
+  name = single_spaced(sheet.name)
+  proof one_space_joins("Unnamed", sheet.thread.name)
+  proof one_space_joins("Unnamed {sheet.thread.name}", "sheet")
+  if name.is_empty() { "Unnamed {sheet.thread.name} sheet" } else { name }
 }
 
-fn with_thread(sheet: Sheet) -> Text { "{plain_title(sheet)} ({sheet.thread.name})" }
+fn with_thread(sheet: Sheet) -> Text {
+  claim is_single_spaced(result)
+
+  proof one_space_joins(plain_title(sheet), "({sheet.thread.name})")
+  "{plain_title(sheet)} ({sheet.thread.name})"
+}
 
 // Whether a sheet's plain title is also another's, either as it was typed or as it's shown.
 fn would_clash(sheets: [Sheet], titles: [Text], at: Size) -> Bool {
