@@ -3,4 +3,4 @@ header p { display: flex; align-items: center; gap: 0.75rem }
 .loss-words { color: var(--muted-foreground); font-style: italic; line-height: 1.2 }
 
 .slider-and-chart { --axis-width: 1.7rem; display: flex; flex: 1; flex-direction: column; margin-top: -0.6rem }
-input[type="range"] { position: relative; z-index: 1; width: calc(100% - var(--axis-width)); margin-left: var(--axis-width) }
+input.slider { position: relative; z-index: 1; width: calc(100% - var(--axis-width)); margin-left: var(--axis-width) }

@@ -2,6 +2,7 @@
 import ../display
 import ../state { slider_end }
 import ./chart { Chart }
+import ./slider { Slider }
 
 pub view Losses() {
   <header>
@@ -18,14 +19,13 @@ pub view Losses() {
     </p>
   </header>
   <div class="slider-and-chart">
-    <input
+    <Slider
       id="loss"
-      type="range"
-      min="0"
-      max={slider_end}
+      class="slider"
       aria-valuetext={display.percent(state.loss)}
-      value={state.loss}
-      on.input={state.set_loss(value)}
+      at={state.loss}
+      most={slider_end}
+      on.set={state.set_loss(value)}
     />
     <Chart/>
   </div>

@@ -16,7 +16,8 @@ fn open_on_a_phone() -> BrowserTab {
 // Puts a finger on a slider, a fraction of the way along, moves it and lifts it. Returns whether
 // the page scrolled.
 fn swipe(tab: BrowserTab, slider: Str, along: F64, right: Int, down: Int) -> Bool {
-  tab.scroll_by(slider, 0.0, tab.bounding_box(slider).y - 400.0)
+  // Near the top of the window, even the first slider leaves the page room to go either way.
+  tab.scroll_by(slider, 0.0, tab.bounding_box(slider).y - 120.0)
   x = along * tab.bounding_box(slider).width
   tab.finger_down(slider, x, 18)
   top = tab.bounding_box(slider).y
@@ -49,21 +50,23 @@ fn saved(tab: BrowserTab) -> (Text?, Text?) {
   (tab.stored(:local, "book"), tab.stored(:local, "loss"))
 }
 
-test "on every slider, a swipe in any direction either scrolls the page or sets it, never both" {
+test "on every slider, a swipe sideways sets it, and any other changes nothing" {
   set_time_limit(120s)
 
   tab = open_on_a_phone()
   sliders = [loss, "Weight given to cost per use", feel, "Weight given to ease of ironing"]
   expect tab.count(css(`input[type="range"]`)) == sliders.size
 
-  // A swipe scrolls if it's no more sideways than up or down.
+  // Only a swipe that's mostly sideways sets it. The browser needn't scroll for an exact diagonal.
   slider = sliders[each(0..4)]
   for (right, down) in [(0, -90), (30, 90), (-89, -90), (90, -90), (90, -80), (-90, 20), (90, 0)] {
     for along in [0.45, 0.65] {
       tab.type(slider, "0")
       before = (sliders.map(it => tab.value(it)), saved(tab))
       if right.abs() <= down.abs() {
-        expect always(() => saved(tab) == before.1, () => swipe(tab, slider, along, right, down))
+        scrolled =
+          always(() => saved(tab) == before.1, () => swipe(tab, slider, along, right, down))
+        expect scrolled or right.abs() == down.abs()
         expect (sliders.map(it => tab.value(it)), saved(tab)) == before
       } else {
         expect not swipe(tab, slider, along, right, down)
@@ -71,4 +74,26 @@ test "on every slider, a swipe in any direction either scrolls the page or sets 
       }
     }
   }
+}
+
+test "a second finger that lands on a slider during a scroll doesn't set it" {
+  tab = open_on_a_phone()
+  expect swipe(tab, feel, 0.02, 0, 100)
+  tab.finger_down(css(".weighting header"), 100, 20)
+  tab.finger_move(css(".weighting header"), 100, -20)
+  tab.finger_down(feel, 10, 18, finger: 2)
+  for finger in [2, 1] { tab.finger_up(finger: finger) }
+  expect tab.value(feel) == "3"
+}
+
+test "a drag that the browser takes over is put back, and the keys still work afterward" {
+  tab = open_on_a_phone()
+  tab.finger_down(loss, 100, 18)
+  tab.finger_move(loss, 200, 18)
+  expect tab.value(loss) != "5"
+  tab.cancel_touch()
+  expect tab.value(loss) == "5"
+  expect swipe(tab, loss, 0.8, 0, -100)
+  tab.press_in(loss, "right")
+  expect tab.value(loss) == "6"
 }

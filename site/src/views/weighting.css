@@ -4,7 +4,7 @@ header { align-content: start }
 label { display: grid; grid-template-columns: 1fr auto; align-items: baseline; gap: 0; font-size: 1rem; font-weight: normal }
 strong { margin-inline-start: 0.2rem; color: var(--pen); font-size: 1.2rem; font-style: italic; font-weight: normal }
 .share { color: var(--muted-foreground); font-size: 0.85rem }
-input[type="range"] { --thumb: 1.25rem; grid-column: 1 / -1 }
+input.slider { --thumb: 1.25rem; grid-column: 1 / -1 }
 
 @media (max-width: 72rem) {
   .weighting { grid-template-columns: repeat(3, minmax(0, 1fr)); column-gap: 1.5rem }

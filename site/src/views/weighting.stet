@@ -2,6 +2,7 @@
 import ../display
 import ../ranking { Priorities, Priority, top_priority }
 import ../state
+import ./slider { Slider }
 
 pub view Weighting() {
   live now = state.comparison.priorities
@@ -39,13 +40,12 @@ view Dial(label: Str, priority: Priority, on.set: Priority) {
         "{display.rounded(100 * priority, state.comparison.priorities.total())}% of the score"
       }
     </span>
-    <input
-      type="range"
+    <Slider
+      class="slider"
       aria-label="Weight given to {label.lower_ascii()}"
-      min="0"
-      max={top_priority}
-      value={priority}
-      on.input={on.set(value)}
+      at={priority}
+      most={top_priority}
+      on.set={on.set(value)}
     />
   </label>
 }
