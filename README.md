@@ -120,6 +120,7 @@ The proofs stop at the figures that the page is given to draw. These are only te
 - **That no order is listed without a warning while a hotel is left out of it.** A page test draws books with every kind of incomplete hotel, and reads the words beside the order.
 - **The wording.** That includes the order's sentence with its figures, its warning that the order may fall short, and what the winner costs over the cheapest. It also includes how a name becomes a title, which characters are spaces, that words stay apart, what a hotel is called, how titles are joined, and the reasons given for a safe lead, a missing order or an incomplete hotel.
 - **That scrolling moves no slider.** Page tests swipe from each one in seven directions, with Chromium's emulated touch. It hasn't been tried on a real phone.
+- **Undo,** which a page test tries in a field of each kind, in a drawn order.
 - **The chart's lines and axis.**
 - **That the rounded count of trips stays close to the exact series,** which is compared with a floating-point model.
 - **That the logarithm is close between doublings.** Tests find it within 0.0002 of a point of the floating-point one, where 0.005 is allowed.
@@ -134,6 +135,7 @@ One rule is checked as the page runs. A saved book is tested against the limits,
 - **In the name of a sheet or a hotel, any run of spaces counts as one,** and spaces at either end count as none. That covers every kind, including no-break and zero-width spaces, and a title has one plain space for each run. Capitals still differ, and the names stay as they were typed.
 - **A missing figure keeps a sheet out,** even when it's weighted at zero.
 - **Text that isn't a valid figure counts as missing.** Every number counts and is saved as it's typed. A washing or drying rate can't be blank or zero, nor can a number of weeks, and the share can't be blank. So there the value from before the edit stands, and the page says so.
+- **Each field for a figure or a name has its own undo.** Ctrl+Z brings back what was last written over in the field that has the cursor, and never touches another. What comes back counts and is saved, and Ctrl+Shift+Z or Ctrl+Y redoes it. Outside any field, undo goes to the one that was edited last. A field forgets its steps when it's removed, at a reload, after **Start afresh** or **Restore the samples**, and when another tab changes the book.
 - **In a hotel's count, a comma only sets off thousands.** So "10,40" and "0,400" are refused, and so is any point. In every other figure, including weeks and a case's size, a comma is a decimal point.
 - **A case of 1 is still a case.** A sheet is only sold singly if its case's size is blank or refused.
 - **A hotel with no name goes by its line,** as in "Hotel 4", in labels and in the notice of its removal. Two with one name are followed by their lines.
@@ -160,8 +162,7 @@ One rule is checked as the page runs. A saved book is tested against the limits,
 
 The rules have no vars or views, and build on each other in this order: cost, doublings, sheet, names, titles, ranking, standings, handover, hotel, order, hotels and verdict. promises.stet and no_gain.stet only hold proofs. book.stet is what's saved, state.stet holds it, and site/src/views draws it.
 
-The page uses Stet's look, data table, tabs, dialog, toasts, tooltips and icons. It leaves three parts that might have fitted:
+The page uses Stet's look, data table, tabs, dialog, toasts, tooltips, shortcuts, undo and icons. It leaves two parts that might have fitted:
 
 - **The data table's grid,** for entering figures. Candidates are swatches side by side and not rows, and a bad entry has to stay in view as a gap, where the grid would refuse it. So the hotels are a plain data table with fields in its cells.
 - **extra/sortable,** since the order of the swatches or the hotels has no bearing on the result.
-- **extra/undo,** since a field has the browser's own undo, a removal has a toast, and the two buttons that erase more ask first.

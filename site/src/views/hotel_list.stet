@@ -8,6 +8,7 @@ import ../state { slider_end }
 import ./hotel_buttons { AddHotel, RemoveHotel }
 import ./loss_button { LossButton }
 import ./number_field { NumberField }
+import ./text_field { TextField }
 
 data Line { title: Text, number: Int, hotel: Hotel }
 
@@ -61,14 +62,13 @@ pub view HotelList() {
 }
 
 view NameField(line: Line) {
-  <input
+  <TextField
     class="name"
     id="hotel-{line.hotel.id}"
     aria-label="Name of hotel {line.number}"
     placeholder="Hotel {line.number}"
-    autocomplete="off"
-    value={line.hotel.name}
-    on.input={state.rename_hotel(line.hotel.id, value)}
+    text={line.hotel.name}
+    on.type={state.rename_hotel(line.hotel.id, value)}
   />
 }
 

@@ -1,11 +1,12 @@
 import ../entry { Scale }
 import ../units { Currency }
+import ./text_field { TextField }
 
 // Text as it was typed, and what it was read as then.
 data Draft { text: Text, units: Int? }
 
 // A ruled line with a label and a number. `on.type` has the text at each key, and `on.finish` comes
-// once the person has pressed Enter or left the field. `children` go at the end of the line.
+// once the person has pressed Enter, undone an edit or left the field. `children` end the line.
 // A blank is marked as a gap, unless `blank_means` says what it stands for.
 pub view NumberField(
   label: Str,
@@ -39,17 +40,18 @@ pub view NumberField(
       <span class="unit">
         if scale.is_money { {currency.sign} }
       </span>
-      <input
+      <TextField
+        class="figure"
         aria-label={full_label}
         aria-invalid={@is_invalid}
         inputmode={if scale.places == 0 { "numeric" } else { "decimal" }}
-        autocomplete="off"
         placeholder={blank_means else "?"}
-        value={@text}
-        on.input={
+        text={@text}
+        on.type={
           @draft = Draft { text: value, units: scale.read(value, currency) }
           on.type(value)
         }
+        on.restore={on.finish()}
         on.change={on.finish()}
         on.blur={if not @is_invalid { @draft = none }}
       />

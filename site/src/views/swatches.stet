@@ -9,6 +9,7 @@ import ../units { WeightUnit }
 import ./cutting { Cutting }
 import ./number_field { NumberField }
 import ./sheet_buttons { AddSheet, RemoveSheet, StartOver }
+import ./text_field { TextField }
 
 pub view Swatches() {
   <header class="leaf-heading">
@@ -39,15 +40,14 @@ view Swatch(sheet: Sheet, title: Str) {
         "Incomplete"
       }
     </p>
-    <input
+    <TextField
       class="name"
       id="name-{sheet.thread.name}"
       aria-label="Name of the {sheet.thread.name} sheet"
       placeholder="Name this sheet"
       maxlength="40"
-      autocomplete="off"
-      value={sheet.name}
-      on.input={state.rename(sheet.thread, value)}
+      text={sheet.name}
+      on.type={state.rename(sheet.thread, value)}
     />
     for figure in Figure.all {
       <NumberField

@@ -73,3 +73,45 @@ test "in any order of edits, undo brings back what its own field held, and touch
   tab.reload()
   expect tab.screen() == start
 }
+
+test "without leaving a field, each figure that's written over or erased is a step" {
+  tab = open_tab("/")
+  tab.type(price, "12.25")
+  tab.type(price, "15")
+  for key in ["backspace", "backspace", "1", "1"] { tab.press(key) }
+  keys = ["ctrl+z", "ctrl+z", "ctrl+z", "ctrl+z", "ctrl+shift+z", "ctrl+y"]
+  shown = keys.map(key => {
+    tab.press(key)
+    tab.value(price)
+  })
+
+  expect shown == ["15", "12.25", "13.50", "13.50", "12.25", "15"]
+}
+
+test "outside any field, undo goes to the one that was edited last" {
+  tab = open_tab("/")
+  tab.set_reduced_motion(true)  // This takes the test to Chromium, whose own undo it needs.
+  tab.type(washes, "200")
+  tab.type(price, "12")
+  tab.press("tab")
+  for _ in 0..4 { tab.press("ctrl+z") }
+  expect tab.is_focused(price) and tab.value(price) == "13.50" and tab.value(washes) == "200"
+}
+
+test "a refused rate falls back on the one that undo brought back" {
+  rate = "Washing costs you"
+  tab = open_tab("/")
+  tab.type(rate, "0.1")
+  tab.press("tab")
+  tab.press_in(rate, "ctrl+z")
+  tab.type(rate, "oops")
+  expect tab.has_text(css(".field p"), "it stays at 0.09.")
+}
+
+test "undo doesn't erase what another tab has since entered" {
+  (first, second) = (open_tab("/"), open_tab("/"))
+  first.type(price, "12")
+  second.type(price, "11")
+  first.press_in(price, "ctrl+z")
+  expect first.value(price) == "11.00" and second.value(price) == "11"
+}
