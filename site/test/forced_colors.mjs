@@ -115,6 +115,17 @@ async function checkSamples(theme) {
   }
 }
 
+// An element that has no words says all that it has to by its paint. Returns those in the page.
+const findPainted = () => inPage(() => [...document.querySelectorAll("main *")].flatMap((element, index) => {
+  const style = getComputedStyle(element), box = element.getBoundingClientRect()
+  const isPainted = style.backgroundImage !== "none" || style.backgroundColor !== "rgba(0, 0, 0, 0)"
+  const isShown = element.checkVisibility({ opacityProperty: true }) && box.width > 2 && box.height > 2
+  const name = `<${element.localName} class="${element.className}">`
+  return isPainted && isShown && element.textContent === "" ? [{ index, name }] : []
+}))
+
+const strongest = async index => (await contrasts("main *", index)).flat().reduce((a, b) => Math.max(a, b))
+
 try {
   const { targetId } = await send("Target.createTarget", { url: "about:blank" })
   sessionId = (await send("Target.attachToTarget", { targetId, flatten: true })).sessionId
@@ -122,9 +133,16 @@ try {
   await send("Page.navigate", { url: `http://127.0.0.1:${server.address().port}/` })
   while (!await inPage(() => document.querySelector(".race .bar") !== null)) await sleep(50)
 
+  const painted = await findPainted()
+  assert(painted.length > 0)
+  for (const part of painted) part.usual = await strongest(part.index)
+
   for (const theme of ["light", "dark"]) {
     await setColors("active", theme)
     await checkSamples(theme)
+    for (const { index, name, usual } of painted) {
+      check(await strongest(index) >= Math.min(usual, clear), `${theme}: ${name} is fainter than usual.`)
+    }
   }
 } finally {
   await send("Browser.close")
