@@ -121,6 +121,7 @@ The proofs stop at the figures that the page is given to draw. These are only te
 - **The wording.** That includes the order's sentence with its figures, its warning that the order may fall short, and what the winner costs over the cheapest. It also includes how a name becomes a title, which characters are spaces, that words stay apart, what a hotel is called, how titles are joined, and the reasons given for a safe lead, a missing order or an incomplete hotel.
 - **That scrolling moves no slider.** Page tests swipe from each one in seven directions, with Chromium's emulated touch. It hasn't been tried on a real phone.
 - **Undo,** which a page test tries in a field of each kind, in a drawn order.
+- **High contrast.** A script reads the page's pixels with Chromium's emulated forced colors, light and dark. It needs node, and runs with `stet test --scripts`.
 - **The chart's lines and axis.**
 - **That the rounded count of trips stays close to the exact series,** which is compared with a floating-point model.
 - **That the logarithm is close between doublings.** Tests find it within 0.0002 of a point of the floating-point one, where 0.005 is allowed.
@@ -150,6 +151,7 @@ One rule is checked as the page runs. A saved book is tested against the limits,
 - **Costs that are equal to the millionth tie,** so between two very like sheets a tie can come and go as losses rise.
 - **Equal scores share a place,** since a tie-break could let in something that's weighted at zero. A sheet only gives up first place when it's beaten. With everything weighted at zero, there's no winner.
 - **A swipe that scrolls the page leaves the sliders as they were,** and saves nothing. A finger sets a slider when it's lifted from a tap, or once it has gone 15 pixels, more sideways than up or down.
+- **In high contrast,** the sliders, the bars and the "Wins" band are drawn in your theme's colors. The cuttings of cloth and the chart's lines keep their own.
 - **The slider stops at 10%,** but the winner's sentence looks as far as 100%, and at lower rates too.
 - **The ledger rounds to cents.** Washing and drying shows as 0.00 if it's under half a cent for 1,000 uses, which takes a weight of 0.002 or less. It's still in the cost that's scored. Wearing out can show as 0.00 too, at under 12 cents a dozen. "Repaid" can be rounded either way, so that its line adds up.
 - **Costs are cut to a millionth,** so a price of a cent a dozen adds nothing to the cost of a sheet that makes over 833 trips.

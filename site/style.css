@@ -90,12 +90,13 @@ dialog, .toast { background: var(--paper) }
 input[type="range"] {
   --thumb: 1.6rem;
   --hole: var(--paper) 1.4px, transparent 2px;
+  --horn: radial-gradient(circle, #5b4327 46%, #33240f 50%, #7a5c37 58%);
   --button:
     radial-gradient(circle at 39% 39%, var(--hole)),
     radial-gradient(circle at 61% 39%, var(--hole)),
     radial-gradient(circle at 39% 61%, var(--hole)),
     radial-gradient(circle at 61% 61%, var(--hole)),
-    radial-gradient(circle, #5b4327 46%, #33240f 50%, #7a5c37 58%);
+    var(--horn);
   appearance: none;
   width: 100%;
   height: 2.25rem;
@@ -126,6 +127,18 @@ input[type="range"]::-moz-range-thumb {
   border-radius: 50%;
   background: var(--button);
   box-shadow: 0 1px 3px #0008;
+}
+
+/* High contrast takes backgrounds away, so a slider keeps its own, in the reader's colors. */
+@media (forced-colors: active) {
+  input[type="range"] {
+    --paper: Canvas;
+    --muted-foreground: CanvasText;
+    --horn: linear-gradient(CanvasText, CanvasText);
+    forced-color-adjust: none;
+  }
+
+  input[type="range"]:focus-visible { outline-color: Highlight }
 }
 
 @media screen and (max-width: 54rem) {

@@ -27,6 +27,10 @@
   white-space: nowrap;
 }
 
+@media (forced-colors: active) {
+  .ribbon li { outline: 1px solid; outline-offset: -1px }
+}
+
 .tied { --thread: var(--muted-foreground) }
 
 .panel { display: flex; flex: 1; flex-direction: column; margin: 0; padding: 0 }

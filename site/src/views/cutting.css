@@ -6,6 +6,7 @@
   --dye: color-mix(in srgb, var(--thread) 88%, transparent);
   --wash: color-mix(in srgb, var(--thread) 38%, transparent);
   height: 100%;
+  forced-color-adjust: none;  /* It's a picture, so it keeps its colors in high contrast. */
   background:
     repeating-conic-gradient(#ffffff38 0 25%, #3a2c1014 0 50%) 0 0 / var(--yarn) var(--yarn),
     var(--pattern),

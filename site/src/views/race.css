@@ -47,3 +47,8 @@ li {
 }
 
 .key i { display: inline-block; width: 1rem; height: 0.55rem; margin-inline-end: 0.3rem }
+
+@media (forced-colors: active) {
+  i { --thread: CanvasText; --paper: Canvas; forced-color-adjust: none }
+  .bar:not(.unfilled) { outline: 1px solid }
+}
