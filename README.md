@@ -18,10 +18,6 @@ It's written in Stet, whose pages are experimental. It has only been tried in Ch
     stet prove          # proves the claims
     stet release        # writes the site to site/dist
 
-## A question for the owner
-
-**May a lost sheet ever count as a gain?** Hotels repay a share of the price when new, but a sheet that vanishes is already part worn. So from a share of about 50%, they can repay more than going missing costs you, and taking all of it off would make a sheet cheaper as losses rise. Your brief says that must never happen, so **no more is taken off than going missing costs.** With a share of 100 and 0.5% lost, hotels are charged $67.50 for the twill in 1,000 uses, but "Repaid" is −$41.79, and the total is the $307.50 that it is with no losses. The running costs leave that gain out too. Wherever the hotels' charge is less than "Going missing", all of it is taken off.
-
 ## How it's worked out
 
 A sheet that survives *n* washes, and has a chance *p* of vanishing on each trip, makes 1 + (1 − *p*) + … + (1 − *p*)ⁿ⁻¹ trips on average.
@@ -29,6 +25,8 @@ A sheet that survives *n* washes, and has a chance *p* of vanishing on each trip
     going missing = price ÷ trips − price ÷ n
     repaid        = share × price × p, or going missing if that's less
     cost per use  = price ÷ trips − repaid + weight × (washing rate + drying rate)
+
+**A lost sheet never counts as a gain,** even where that decides the winner. From a share of about 50%, hotels can repay more than going missing costs you, but no more than that cost is taken off. With a share of 100 and 0.5% lost, hotels are charged $67.50 for the twill in 1,000 uses, "Repaid" is −$41.79, and the total is the $307.50 that it is with no losses. The running costs leave the gain out too.
 
 The cheapest complete sheet gets 100 for cost, and each doubling of cost per use takes off 50, smoothly. There's no floor, so four times the cheapest gets 0, and eight times gets −50.
 
@@ -158,7 +156,16 @@ One rule is checked as the page runs. A saved book is tested against the limits,
 - **Units are labels.** Choosing euros or kilograms converts nothing, and changes no figure. So text that was refused for its sign has to be typed again once the book is in that currency, and until then its field is blank, or shows the rate in use.
 - **Only the book as it stands and the loss rate are saved.** A mistyped figure is blank after a reload, and a removed sheet or hotel can only be put back while its notice shows.
 - **An older book** opens with prices each, no cases, no hotels, 13 weeks counted, 26 to last and a share of 0. **Start afresh** keeps the hotels, weeks and share, and **Restore the samples** replaces them.
-- **Limits.** A price goes up to 999.99, each or a dozen, a weight or a rate to 20, washes and a case's size to 999, weeks to 104, and a count to 9,999,999. A mark is a whole number from 1 to 10, and the share is one from 0 to 100. There's room for 40 hotels.
+
+## Limits
+
+- A price goes up to 999.99, each or a dozen, a weight or a rate to 20, washes and a case's size to 999, weeks to 104, and a count to 9,999,999. A mark is a whole number from 1 to 10, and the share is one from 0 to 100. There's room for 40 hotels.
+- A sheet's name stops at 40 characters, and the page doesn't say so.
+- Only spaces are evened out in names. Other look-alikes, such as letters from another alphabet, count as different, so two such titles get no threads.
+- A name that reads right to left can scramble the sentence around it, such as the order's. The table of orders is right.
+- A removal can still be undone after **Restore the samples**, which can list a hotel twice and count it twice.
+- In print, the winner beside each hotel is broken into scraps.
+- On an upright tablet, the ledger's totals can be partly out of view until it's scrolled sideways.
 
 ## The code
 
