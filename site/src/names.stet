@@ -55,7 +55,4 @@ pub proof fn one_space_joins(first: Str, second: Str) {
   require is_single_spaced(first) and not first.is_empty()
   require is_single_spaced(second) and not second.is_empty()
   claim is_single_spaced(first.bytes + " " + second.bytes)
-
-  utf8_push(first, ' ')
-  utf8_chars_join(first.bytes + " ", second)
 }
