@@ -118,7 +118,7 @@ The proofs stop at the figures that the page is given to draw. These are only te
 - **That no order is listed without a warning while a hotel is left out of it.** A page test draws books with every kind of incomplete hotel, and reads the words beside the order.
 - **The wording.** That includes the order's sentence with its figures, its warning that the order may fall short, and what the winner costs over the cheapest. It also includes how a name becomes a title, which characters are spaces, that words stay apart, what a hotel is called, how titles are joined, and the reasons given for a safe lead, a missing order or an incomplete hotel.
 - **That scrolling moves no slider.** Page tests swipe from each one in seven directions, with Chromium's emulated touch. It hasn't been tried on a real phone.
-- **Undo,** which a page test tries in a field of each kind, in a drawn order.
+- **Undo,** which a page test tries in a field of each kind, in a drawn order. Undo from the browser's menu has only been tried by hand.
 - **High contrast.** A script reads the page's pixels with Chromium's emulated forced colors, light and dark. It needs node, and runs with `stet test --scripts`.
 - **The chart's lines and axis.**
 - **That the rounded count of trips stays close to the exact series,** which is compared with a floating-point model.

@@ -7,10 +7,8 @@ import widgets/shortcuts
 // What the last key did. A run of typing, and any erasing just before it, is one step to undo.
 type Stroke = nothing | typed | erased
 
-action pass_on(input_type: Text, field: Element) {
-  overlap if running
-
-  _ = await field.dispatch_event(InputEvent("beforeinput", input_type: input_type))
+fn is_undo_or_redo(change: InputEvent) -> Bool {
+  change.input_type is "historyUndo" | "historyRedo"
 }
 
 // `on.type` has the text at each key, and after each undo or redo. `on.restore` follows those two.
@@ -18,6 +16,7 @@ pub view TextField(text: Str, on.type: Text, on.restore, ...input) {
   var history = undo.History<Text>.new()
   var last_stroke = Stroke.nothing
   var is_erasing = false
+  var has_cursor = false
 
   fn write(typed: Str) {
     if typed != text {
@@ -42,22 +41,28 @@ pub view TextField(text: Str, on.type: Text, on.restore, ...input) {
     on.restore()
   }
 
+  fn take_over(change: InputEvent) {
+    change.prevent_default()
+    change.stop_propagation()
+    restore(change.input_type == "historyRedo")
+  }
+
+  // The browser's menu sends its undo to the field that was edited last, wherever the cursor is.
+  task catch_stray_undo {
+    run while @has_cursor
+
+    document.on_beforeinput(change => if is_undo_or_redo(change) { take_over(change) })
+    await until not @has_cursor
+  }
+
   fn prepare(field: HTMLInputElement, change: InputEvent) {
-    if change.input_type is not ("historyUndo" | "historyRedo") {
+    if not is_undo_or_redo(change) {
       @is_erasing = change.input_type.starts_with("delete")
       if field.selection_start != field.selection_end { @last_stroke = :nothing }
-      return
-    }
-
-    // The browser's menu, or Ctrl+Z outside any field, sends its undo to the field that was edited
-    // last. If another has the cursor, it's meant for that one.
-    change.prevent_default()
-    focused = document.query_selector("input:not([type=range]):focus")
-    if focused is some(other) and other != field {
-      pass_on(change.input_type, other)
-    } else {
+    } else if document.query_selector("input:not([type=range]):focus") is none {
+      // With the cursor in no field, the one that was edited last is the one that's meant.
       field.focus()
-      restore(change.input_type == "historyRedo")
+      take_over(change)
     }
   }
 
@@ -65,7 +70,11 @@ pub view TextField(text: Str, on.type: Text, on.restore, ...input) {
     autocomplete="off"
     value={text}
     on.mount={element.on_beforeinput(change => prepare(element, change))}
-    on.focus={@last_stroke = :nothing}
+    on.focusin={@has_cursor = true}
+    on.focusout={
+      @has_cursor = false
+      @last_stroke = :nothing
+    }
     on.input={write(value)}
     on.keydown={
       keys = shortcuts.keys_of(event) else return
