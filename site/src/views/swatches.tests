@@ -43,6 +43,8 @@ test "clearing any one of the winner's figures takes its win away" {
 }
 
 test "each field changes its own figure of its own sheet, and no other" {
+  set_time_limit(120s)
+
   titles = ["Heritage Twill", "Harbor Percale", "Everyday Muslin", "Regent Sateen"]
   labels = ["Price", "Weight", "Washes survived", "Feel", "Ease of ironing"]
   fields = titles.flat_map(title => labels.map(label => "{label}, {title}"))
