@@ -203,6 +203,7 @@ pub proof fn on_cost_alone_the_cheapest_wins(comparison: Comparison, loss: Loss)
     // A winner has to match the cheapest sheet's score, and a dearer one falls short of it.
     prove every winner in winners_at(comparison, loss) { winner.cost == least } by {
       prove costs[winner.at] == winner.cost
+      prove least <= winner.cost and scores[winner.at] == winner.score
       prove not outscores(scores[cheapest], winner.score)
       if least < winner.cost { a_dearer_cost_has_more_doublings(least, winner.cost) }
     }
