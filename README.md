@@ -162,6 +162,7 @@ One rule is checked as the page runs. A saved book is tested against the limits,
 - A price goes up to 999.99, each or a dozen, a weight or a rate to 20, washes and a case's size to 999, weeks to 104, and a count to 9,999,999. A mark is a whole number from 1 to 10, and the share is one from 0 to 100. There's room for 40 hotels.
 - A sheet's name stops at 40 characters, and the page doesn't say so.
 - Only spaces are evened out in names. Other look-alikes, such as letters from another alphabet, count as different, so two such titles get no threads.
+- A hotel named "Hotel 4" and an unnamed one on line 4 have the same label.
 - A name that reads right to left can scramble the sentence around it, such as the order's. The table of orders is right.
 - A removal can still be undone after **Restore the samples**, which can list a hotel twice and count it twice.
 - In print, the winner beside each hotel is broken into scraps.
