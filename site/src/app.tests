@@ -5,10 +5,10 @@ import ./cost { Tariff }
 import ./hotel { Hotel }
 import ./hotels { Hotels }
 import ./sheet { Sheet, Thread }
+import ./page_helpers { cells_of, fill_in, loss_slider }
 
 with test_tabs
 
-const slider = "Sheets that vanish on each trip"
 const unreadable = "Your saved sheets couldn’t be read, so these are the samples."
 
 test "everything that was entered is there after a reload" {
@@ -18,7 +18,7 @@ test "everything that was entered is there after a reload" {
   tab.type("Feel, Harbor Percale", "")
   tab.type("Drying costs you", "0.11")
   tab.type("Weight given to feel", "0")
-  tab.type(slider, "33")
+  tab.type(loss_slider, "33")
   before = tab.screen()
   tab.reload()
   expect tab.screen() == before and tab.value("Price, Thrifty") == "4.25"
@@ -46,7 +46,7 @@ test "a saved book that breaks a rule is set aside, and the page says so" {
   tab.store(:local, "loss", "101")
   tab.reload()
   expect tab.is_visible(unreadable)
-  expect tab.value("Price, Heritage Twill") == "13.50" and tab.value(slider) == "5"
+  expect tab.value("Price, Heritage Twill") == "13.50" and tab.value(loss_slider) == "5"
 }
 
 test "the page still works when nothing can be saved" {
@@ -54,7 +54,7 @@ test "the page still works when nothing can be saved" {
   tab.set_storage_full(true)
   tab.type("Washes survived, Regent Sateen", "140")
   tab.type("Feel, Harbor Percale", "")
-  tab.type(slider, "60")
+  tab.type(loss_slider, "60")
   expect tab.texts(css(".ticket")) == ["2nd place", "Incomplete", "1st place", "3rd place"]
 }
 
@@ -75,7 +75,7 @@ test "on a phone, the slider stays under the finger as the winner changes" {
   tab = open_tab("/")
   tab.resize(each(320, 390), 800)
   tops = ["5", "20", "60"].map(loss => {
-    tab.type(slider, loss)
+    tab.type(loss_slider, loss)
     tab.bounding_box(css("#loss")).y
   })
 
@@ -89,12 +89,9 @@ test "five long-lived sheets that tie at every rate, which is the most work the 
     ("Washes survived", "999"), ("Price", "999.99"), ("Weight", "20"), ("Feel", "10"),
     ("Ease of ironing", "10"),
   ]
-  for title in tab.texts(css(".race .title")) {
-    for (label, text) in figures { tab.type("{label}, {title}", text) }
-  }
-
+  for title in tab.texts(css(".race .title")) { fill_in(tab, title, figures) }
   expect tab.texts(css(".race .cost")) == List.filled(5, Text("$8.034 a use"))
-  tab.type(slider, "100")
+  tab.type(loss_slider, "100")
   expect tab.texts(css(".race .cost")) == List.filled(5, Text("$102.999 a use"))
   expect tab.texts(css(".outlook")).count(it => it.ends_with("at every loss rate.")) == 5
 }
@@ -124,11 +121,11 @@ test "names that differ only in their spaces are told apart, and stay as they we
   (indigo, madder) = ("Heritage Twill (indigo)", "Heritage Twill (madder)")
   tab = open_tab("/")
   for name in ["Heritage  Twill", "Heritage\u{a0}Twill", "Heritage Twill\u{a0}"] {
-    tab.type(slider, "5")
+    tab.type(loss_slider, "5")
     tab.type("Name of the madder sheet", name)
     expect tab.texts(css(".winner h2, .outlook"))
       == [indigo, "It would give up first place to {madder} if losses rose to 1.7% a trip."]
-    tab.type(slider, "20")
+    tab.type(loss_slider, "20")
     expect tab.is_visible("Order 130 cases of {madder}: 4,680 sheets, for $43,056.00.")
     expect tab.value("Name of the madder sheet") == name
   }
@@ -264,7 +261,7 @@ test "with 40 hotels and every figure at its limit, the order is exact and no fi
   tab.store(:local, "book", json.encode(largest_book()))
   all = "41,599,995,840"
   expect tab.texts(css(".demand strong")) == ["{all} uses"]
-  expect tab.texts(css(".orders tbody td"))[1..6]
+  expect cells_of(tab, ".orders")[0][1..]
     == [all, all, all, "$41,599,579,840,041.60", "$74,879,576,512,042"]
   for width in [320, 390, 860, 880, 900, 1024, 1280] {
     tab.resize(width, 800)
@@ -309,15 +306,14 @@ test "the scores, the sentences and the running costs follow the share, and the 
     "No sheet here is cheaper to use.",
   ]
   expect tab.is_visible("Order 56 cases of Heritage Twill: 1,344 sheets, for $18,144.00.")
-  expect tab.texts(css(".orders tbody td")).chunks(6).map(cells => cells[5])
-    == ["$67,037", "$67,107", "$67,344"]
+  expect cells_of(tab, ".orders").map(row => row[5]) == ["$67,037", "$67,107", "$67,344"]
   expect tab.texts(css(".thread-ochre .ticket")) == ["Incomplete"]
 }
 
 test "a share can change the winner, a hotel's winner and the chart" {
   muslin = css(".ribbon .thread-moss")
   tab = open_tab("/")
-  tab.type(slider, "20")
+  tab.type(loss_slider, "20")
   tab.type("Sheets missing, Airport Lodge", "208")
   expect tab.texts(css(".winner h2")) == ["Harbor Percale"]
   expect tab.texts(css(".finding"))[2] == "Harbor Percale"
@@ -328,7 +324,7 @@ test "a share can change the winner, a hotel's winner and the chart" {
   expect tab.texts(css(".finding"))[2] == "Heritage Twill"
   expect tab.attribute(muslin, "data-tip") == "Everyday Muslin: first from 9.5% to 10.0%"
   expect tab.texts(css(".race .score")) == ["85.0", "84.5", "75.0"]
-  expect tab.texts(css(".ledger tbody td")).chunks(7).map(it => "{it[0]} {it[4]} {it[6]}") == [
+  expect cells_of(tab, ".ledger").map(row => "{row[0]} {row[4]} {row[6]}") == [
     "Everyday Muslin −$47.20 $340.88",
     "Harbor Percale −$73.60 $365.26",
     "Heritage Twill −$108.00 $425.13",
@@ -345,8 +341,8 @@ test "with a share, the ledger's widest figures aren't cut off" {
   largest.enter_figure(:madder, :washes, "3")
   tab = open_tab("/")
   tab.store(:local, "book", json.encode(largest))
-  tab.type(slider, "100")
-  expect tab.texts(css(".ledger tbody td"))[2..7]
+  tab.type(loss_slider, "100")
+  expect cells_of(tab, ".ledger")[0][2..]
     == ["$1,000.99", "$98,998.10", "−$98,998.10", "$800,000.00", "$801,000.99"]
   for width in [320, 390, 720, 740, 770, 800, 844, 860, 880, 900, 1024, 1280] {
     tab.resize(width, 800)

@@ -1,4 +1,5 @@
 import test_tabs { BrowserTab, css, open_tab, role }
+import ../page_helpers { loss_slider }
 
 with test_tabs
 
@@ -34,7 +35,7 @@ test "the other tabs chart the cost and the working life" {
 
 test "the plumb line and its knots follow the slider" {
   tab = open_tab("/")
-  tab.type("Sheets that vanish on each trip", "70")
+  tab.type(loss_slider, "70")
   expect tab.attribute(css(".plumb-line"), "style") == "left: 70%;"
   knot = tab.attribute(css(".knot.thread-moss"), "style") else ""
   expect knot.contains("left: 70%;") and knot.contains("top: 62.5%;")

@@ -1,16 +1,16 @@
 import test_tabs { BrowserTab, css, open_tab }
+import ../page_helpers { cells_of, loss_slider }
 
 with test_tabs
 
-const slider = "Sheets that vanish on each trip"
-
+// Returns each hotel's rate, and the winner or the reason that's beside it.
 fn findings(tab: BrowserTab) -> List<Text> {
-  tab.texts(css(".hotels .loss, .hotels .finding")).chunks(2).map(cells => cells.join(" | "))
+  cells_of(tab, ".hotels").map(row => "{row[3]} | {row[4]}")
 }
 
 test "each hotel has its rate and its winner, wherever the slider is" {
   tab = open_tab("/")
-  tab.type(slider, each("5", "90"))
+  tab.type(loss_slider, each("5", "90"))
   expect findings(tab)
     == ["0.2% | Heritage Twill", "0.5% | Heritage Twill", "2.3% | Harbor Percale"]
   expect tab.value("Sheets sent, The Grand") == "62,400"
@@ -21,13 +21,13 @@ test "each hotel has its rate and its winner, wherever the slider is" {
 test "pressing a rate moves the slider, and typing a count doesn't" {
   tab = open_tab("/")
   tab.click("2.3%, Airport Lodge")
-  expect tab.value(slider) == "23"
+  expect tab.value(loss_slider) == "23"
   tab.type("Sheets missing, Airport Lodge", "1040")
-  expect tab.value(slider) == "23"
+  expect tab.value(loss_slider) == "23"
   tab.click("10.0%, Airport Lodge")
-  expect tab.value(slider) == "100"
+  expect tab.value(loss_slider) == "100"
   tab.click("1.3%, your overall rate")
-  expect tab.value(slider) == "13"
+  expect tab.value(loss_slider) == "13"
 }
 
 test "a rate past the slider's end has its winner, but can't be pressed" {

@@ -1,20 +1,15 @@
-import test_tabs { BrowserTab, css, open_blank_tab, open_tab, role }
+import test_tabs { css, open_blank_tab, open_tab, role }
+import ../page_helpers { cells_of, lines_of, loss_slider }
 
 with test_tabs
 
 const share = "Hotels repay"
-const slider = "Sheets that vanish on each trip"
-
-fn lines(tab: BrowserTab) -> List<Text> {
-  columns = tab.count(css(".ledger thead th"))
-  tab.texts(css(".ledger tbody td")).chunks(columns).map(cells => cells.join(" | "))
-}
 
 test "the ledger splits the cost of a thousand uses, with the cheapest sheet first" {
   tab = open_tab("/")
-  tab.type("Sheets that vanish on each trip", "20")
+  tab.type(loss_slider, "20")
   expect tab.is_visible("The cost of 1,000 uses, with 2.0% lost on each trip.")
-  expect tab.texts(css(".ledger tbody td")).chunks(6).map(cells => cells.join(" | ")) == [
+  expect lines_of(tab, ".ledger") == [
     "Everyday Muslin | 31.8 | $118.00 | $67.58 | $202.50 | $388.08",
     "Harbor Percale | 44.6 | $83.64 | $122.72 | $232.50 | $438.86",
     "Heritage Twill | 49.9 | $45.00 | $225.63 | $262.50 | $533.13",
@@ -25,7 +20,7 @@ test "the ledger splits the cost of a thousand uses, with the cheapest sheet fir
 
 test "both rates are charged by weight" {
   tab = open_tab("/")
-  tab.type("Sheets that vanish on each trip", "0")
+  tab.type(loss_slider, "0")
   tab.type("Washing costs you", "0.3")
   tab.type("Drying costs you", "0.125")
   tab.press("enter")
@@ -60,7 +55,7 @@ test "a new rate counts when a finger drags the slider, which leaves the cursor 
   tab.finger_down(css("#loss"), 40, 18)
   tab.finger_move(css("#loss"), 0, 18)
   tab.finger_up()
-  expect tab.value("Sheets that vanish on each trip") == "0"
+  expect tab.value(loss_slider) == "0"
 
   // The muslin's is $118.00 for wear, and 1,350 lb at $0.56.
   expect tab.texts(css(".ledger strong")) == ["$874.00", "$951.64", "$1,025.00"]
@@ -122,7 +117,7 @@ test "the ledger only has Repaid, and its note, while the share isn't 0" {
   expect tab.texts(css(".ledger thead th")) == [
     "Sheet", "Trips made", "Wearing out", "Going missing", "Repaid", "Washing and drying", "In all",
   ]
-  expect lines(tab) == [
+  expect lines_of(tab, ".ledger") == [
     "Heritage Twill | 155.5 | $45.00 | $41.79 | −$27.00 | $262.50 | $322.29",
     "Harbor Percale | 84.8 | $83.64 | $24.89 | −$18.40 | $232.50 | $322.63",
     "Everyday Muslin | 44.3 | $118.00 | $15.07 | −$11.80 | $202.50 | $323.77",
@@ -142,15 +137,16 @@ test "hotels repay their share of a twelfth of a dozen's price, and the line add
   tab.type(share, "40")
   tab.type("Each or a dozen, Harbor Percale", "a dozen")
   tab.type("Price, Harbor Percale", "110")
-  expect lines(tab)[1] == "Harbor Percale | 84.8 | $83.33 | $24.81 | −$18.34 | $232.50 | $322.30"
-  expect tab.texts(css(".orders tbody td"))[10..12] == ["$22,770.00", "$67,039"]
+  expect lines_of(tab, ".ledger")[1]
+    == "Harbor Percale | 84.8 | $83.33 | $24.81 | −$18.34 | $232.50 | $322.30"
+  expect cells_of(tab, ".orders")[1][4..] == ["$22,770.00", "$67,039"]
 }
 
 test "with no losses, nothing is repaid" {
   tab = open_tab("/")
   tab.type(share, "40")
-  tab.type(slider, "0")
-  expect lines(tab) == [
+  tab.type(loss_slider, "0")
+  expect lines_of(tab, ".ledger") == [
     "Heritage Twill | 300.0 | $45.00 | $0.00 | $0.00 | $262.50 | $307.50",
     "Harbor Percale | 110.0 | $83.64 | $0.00 | $0.00 | $232.50 | $316.14",
     "Everyday Muslin | 50.0 | $118.00 | $0.00 | $0.00 | $202.50 | $320.50",
@@ -164,7 +160,7 @@ test "Repaid stops at Going missing, for just the sheets whose share would pass 
   tab.type(share, "60")
 
   // Hotels are charged $40.50, $27.60 and $17.70.
-  expect lines(tab) == [
+  expect lines_of(tab, ".ledger") == [
     "Heritage Twill | 155.5 | $45.00 | $41.79 | −$40.50 | $262.50 | $308.79",
     "Harbor Percale | 84.8 | $83.64 | $24.89 | −$24.89 | $232.50 | $316.14",
     "Everyday Muslin | 44.3 | $118.00 | $15.07 | −$15.07 | $202.50 | $320.50",

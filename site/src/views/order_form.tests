@@ -5,10 +5,10 @@ import ../book { Book }
 import ../hotel { Hotel }
 import ../hotels { Hotels }
 import ../ranking { Priorities }
+import ../page_helpers { fill_in, lines_of, loss_slider }
 
 with test_tabs
 
-const slider = "Sheets that vanish on each trip"
 const counted = "Your counts cover"
 const to_last = "The order must last"
 
@@ -20,9 +20,7 @@ const sample_orders: List<Text> = [
   "Everyday Muslin | 4,692 | 79 | 4,740 | $27,966.00 | $69,799",
 ]
 
-fn orders(tab: BrowserTab) -> List<Text> {
-  tab.texts(css(".orders tbody td")).chunks(6).map(cells => cells.join(" | "))
-}
+fn orders(tab: BrowserTab) -> List<Text> { lines_of(tab, ".orders") }
 
 fn uses_shown(tab: BrowserTab) -> Text { tab.texts(css(".demand strong")).join("") }
 
@@ -113,7 +111,7 @@ test "a winner that's sold singly has no cases in its sentence" {
 test "a higher overall rate leaves the order alone, with a warning until it's pressed" {
   tab = open_tab("/")
   tab.type("Sheets missing, Airport Lodge", "1,643")
-  expect tab.value(slider) == "5" and orders(tab) == sample_orders
+  expect tab.value(loss_slider) == "5" and orders(tab) == sample_orders
   expect slip(tab) == [
     twill_sentence,
     "The order may fall short. The slider is at 0.5%, but your overall rate is 1.9%.",
@@ -125,14 +123,14 @@ test "a higher overall rate leaves the order alone, with a warning until it's pr
 
 test "a lower overall rate is given without a warning" {
   tab = open_tab("/")
-  tab.type(slider, "6")
+  tab.type(loss_slider, "6")
   expect slip(tab)[1] == "The slider is at 0.6%, but your overall rate is 0.5%."
 }
 
 test "an overall rate that the slider can't reach keeps its warning" {
   tab = open_tab("/")
   tab.type("Sheets missing, The Grand", "20,405")
-  tab.type(slider, "100")
+  tab.type(loss_slider, "100")
   expect slip(tab)[1]
     == "The order may fall short. The slider is at 10.0%, but your overall rate is 20.0%. The slider stops at 10.0%."
 }
@@ -146,7 +144,7 @@ test "joint winners are both named beside a hotel, and are offered as alternativ
     ("Price", "162"), ("Each or a dozen", "a dozen"), ("Weight", "1.75"),
     ("Washes survived", "300"), ("Feel", "9"), ("Ease of ironing", "8"), ("Sheets in a case", "60"),
   ]
-  for (label, text) in figures { tab.type("{label}, {plum}", text) }
+  fill_in(tab, plum, figures)
   expect tab.texts(css(".finding"))[0] == "{indigo} and {plum}"
   expect slip(tab) == [
     "Order 56 cases of {indigo}: 1,344 sheets, for $18,144.00; "
@@ -259,7 +257,7 @@ test "no order is listed without one warning of the hotels that it leaves out" {
     }
 
     tab.store(:local, "book", json.encode(drawn))
-    tab.type(slider, "{rng.below(101)}")
+    tab.type(loss_slider, "{rng.below(101)}")
     words = slip(tab).join(" ")
     is_short = not orders(tab).is_empty() and not left_out.is_empty()
     warnings = words.split_text("may fall short").list().size - 1

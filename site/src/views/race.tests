@@ -1,4 +1,5 @@
 import test_tabs { BrowserTab, css, open_tab }
+import ../page_helpers { fill_in, loss_slider }
 
 with test_tabs
 
@@ -17,7 +18,7 @@ test "the samples are ranked, and the one with a gap is left out" {
 test "as losses rise, the sturdy favorite slides down behind the cheap sheet" {
   tab = open_tab("/")
   expect style_of(tab, ".race .thread-indigo") == "--row: 0;"
-  tab.type("Sheets that vanish on each trip", "80")
+  tab.type(loss_slider, "80")
   expect tab.is_visible("8.0%") and tab.is_visible("Of 1,000 sent out, 80 never come back.")
   expect tab.texts(css(".race .place")) == ["3rd", "2nd", "1st", "–"]
   expect tab.texts(css(".race .score")) == ["68.6", "74.3", "75.0"]
@@ -28,7 +29,7 @@ test "as losses rise, the sturdy favorite slides down behind the cheap sheet" {
 
 test "a bar has a length for each part of the score" {
   tab = open_tab("/")
-  tab.type("Sheets that vanish on each trip", "0")
+  tab.type(loss_slider, "0")
   expect style_of(tab, ".race .thread-indigo .for-cost") == "width: 50%;"
   expect style_of(tab, ".race .thread-indigo .for-feel") == "width: 27%;"
   expect style_of(tab, ".race .thread-indigo .for-ironing") == "width: 16%;"
@@ -45,7 +46,7 @@ test "each doubling of cost takes off 50 with no floor, and the bars and the cha
   tab.click("Start afresh")
   tab.click("Clear them")
   for _ in 0..3 { tab.click("Add a sheet") }
-  tab.type("Sheets that vanish on each trip", "0")
+  tab.type(loss_slider, "0")
   threads = ["indigo", "madder", "moss", "ochre", "plum"]
   for at, price in ["5", "25", "65", "145", "305"] {
     figures = [
@@ -55,7 +56,7 @@ test "each doubling of cost takes off 50 with no floor, and the bars and the cha
       ("Feel", "10"),
       ("Ease of ironing", "10"),
     ]
-    for (label, text) in figures { tab.type("{label}, Unnamed {threads[at]} sheet", text) }
+    fill_in(tab, "Unnamed {threads[at]} sheet", figures)
   }
 
   expect tab.texts(css(".race .cost"))

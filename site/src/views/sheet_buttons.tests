@@ -1,4 +1,5 @@
 import test_tabs { BrowserTab, css, open_tab }
+import ../page_helpers { loss_slider }
 
 with test_tabs
 
@@ -63,7 +64,7 @@ test "starting afresh asks first, keeps the weights, and leaves no mistyped text
   expect tab.value("Price, Unnamed indigo sheet") == "" and tab.value("Weight given to feel") == "9"
   expect tab.count(css(".swatch .blank")) == 10
 
-  tab.type("Sheets that vanish on each trip", "80")
+  tab.type(loss_slider, "80")
   tab.click("Restore the samples")
   tab.click("Replace mine")
   expect titles(tab) == samples and tab.texts(css(".race .score")) == ["91.6", "86.4", "75.0"]

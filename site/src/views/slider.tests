@@ -1,8 +1,8 @@
 import test_tabs { BrowserTab, css, open_blank_tab }
+import ../page_helpers { loss_slider }
 
 with test_tabs
 
-const loss = "Sheets that vanish on each trip"
 const feel = "Weight given to feel"
 
 fn open_on_a_phone() -> BrowserTab {
@@ -28,9 +28,9 @@ fn swipe(tab: BrowserTab, slider: Str, along: F64, right: Int, down: Int) -> Boo
 
 test "scrolling up from the feel slider, and from the loss slider, changes neither" {
   tab = open_on_a_phone()
-  expect swipe(tab, feel, 0.02, 0, -100) and swipe(tab, loss, 0.8, 0, -100)
+  expect swipe(tab, feel, 0.02, 0, -100) and swipe(tab, loss_slider, 0.8, 0, -100)
   if each(false, true) { tab.reload() }
-  expect tab.value(feel) == "3" and tab.value(loss) == "5"
+  expect tab.value(feel) == "3" and tab.value(loss_slider) == "5"
   expect tab.texts(css(".recommendation"))
     == ["Order 56 cases of Heritage Twill: 1,344 sheets, for $18,144.00."]
 }
@@ -54,7 +54,7 @@ test "on every slider, a swipe sideways sets it, and any other changes nothing" 
   set_time_limit(120s)
 
   tab = open_on_a_phone()
-  sliders = [loss, "Weight given to cost per use", feel, "Weight given to ease of ironing"]
+  sliders = [loss_slider, "Weight given to cost per use", feel, "Weight given to ease of ironing"]
   expect tab.count(css(`input[type="range"]`)) == sliders.size
 
   // Only a swipe that's mostly sideways sets it. The browser needn't scroll for an exact diagonal.
@@ -88,12 +88,12 @@ test "a second finger that lands on a slider during a scroll doesn't set it" {
 
 test "a drag that the browser takes over is put back, and the keys still work afterward" {
   tab = open_on_a_phone()
-  tab.finger_down(loss, 100, 18)
-  tab.finger_move(loss, 200, 18)
-  expect tab.value(loss) != "5"
+  tab.finger_down(loss_slider, 100, 18)
+  tab.finger_move(loss_slider, 200, 18)
+  expect tab.value(loss_slider) != "5"
   tab.cancel_touch()
-  expect tab.value(loss) == "5"
-  expect swipe(tab, loss, 0.8, 0, -100)
-  tab.press_in(loss, "right")
-  expect tab.value(loss) == "6"
+  expect tab.value(loss_slider) == "5"
+  expect swipe(tab, loss_slider, 0.8, 0, -100)
+  tab.press_in(loss_slider, "right")
+  expect tab.value(loss_slider) == "6"
 }

@@ -1,4 +1,5 @@
 import test_tabs { css, open_tab }
+import ../page_helpers { loss_slider }
 
 with test_tabs
 
@@ -17,7 +18,7 @@ test "with cost at zero, neither price nor losses move the scores" {
   expect tab.texts(css(".share")) == ["ignored", "60% of the score", "40% of the score"]
   expect tab.texts(css(".race .score")) == ["86.0", "74.0", "50.0"]
   tab.type("Price, Heritage Twill", "999")
-  tab.type("Sheets that vanish on each trip", "100")
+  tab.type(loss_slider, "100")
   expect tab.texts(css(".race .score")) == ["86.0", "74.0", "50.0"]
 }
 

@@ -1,8 +1,7 @@
 import test_tabs { css, open_tab }
+import ../page_helpers { fill_in, loss_slider }
 
 with test_tabs
-
-const slider = "Sheets that vanish on each trip"
 
 const twill_leads: List<Text> = [
   "Heritage Twill",
@@ -13,9 +12,9 @@ test "the winner holds first place right up to the rate that its sentence gives"
   tab = open_tab("/")
   expect tab.texts(css(".outlook"))
     == ["It would give up first place to Harbor Percale if losses rose to 1.7% a trip."]
-  tab.type(slider, "16")
+  tab.type(loss_slider, "16")
   expect tab.texts(css(".winner h2")) == ["Heritage Twill"]
-  tab.type(slider, "17")
+  tab.type(loss_slider, "17")
   expect tab.texts(css(".winner h2")) == ["Harbor Percale"]
   expect tab.texts(css(".outlook")) == [
     "It would give up first place to Everyday Muslin if losses rose to 6.9%, or to Heritage Twill if they fell to 1.6%.",
@@ -26,7 +25,7 @@ test "pressing a rate in the sentence moves the slider there" {
   tab = open_tab("/")
   tab.click("1.7%")
   tab.click("6.9%")
-  expect tab.value(slider) == "69" and tab.is_focused(slider)
+  expect tab.value(loss_slider) == "69" and tab.is_focused(loss_slider)
   expect tab.texts(css(".winner h2")) == ["Everyday Muslin"]
   expect tab.count(css(".winner .cutting.thread-moss")) == 1
   expect tab.count(css(".ticket.won")) == 1 and tab.count(css(".thread-moss .ticket.won")) == 1
@@ -39,7 +38,7 @@ test "a sheet with a gap at the front of the book leaves the same verdict as no 
   verdict = css(".winner h2, .outlook, .premium, .ribbon li")
   tab = open_tab("/")
   tab.type("Feel, Heritage Twill", "")
-  tab.type(slider, each("5", "80"))
+  tab.type(loss_slider, each("5", "80"))
   with_a_gap = tab.texts(verdict)
   tab.click("Remove Heritage Twill")
   expect tab.texts(verdict) == with_a_gap
@@ -49,11 +48,11 @@ test "a sheet with a gap at the front of the book leaves the same verdict as no 
 
 test "each of two tied winners has its own cutting, ticket, row and limit" {
   tab = open_tab("/")
-  tab.type(slider, "0")
+  tab.type(loss_slider, "0")
 
   // It's the twill at a third of the price and a third of the life, so any loss puts it ahead.
   figures = [("Price", "4.50"), ("Weight", "1.75"), ("Washes survived", "100"), ("Feel", "9")]
-  for (label, text) in figures { tab.type("{label}, Harbor Percale", text) }
+  fill_in(tab, "Harbor Percale", figures)
   expect tab.texts(css(".outlook")) == [
     "Heritage Twill would give up first place to Harbor Percale if losses rose to 0.1% a trip.",
     "Harbor Percale keeps first place at every loss rate.",
@@ -67,7 +66,7 @@ test "the winner's cost is set against the cheapest" {
   tab = open_tab("/")
   expect tab.texts(css(".premium"))
     == ["It costs $13.72 more for each 1,000 uses than Everyday Muslin, the cheapest."]
-  tab.type(slider, "0")
+  tab.type(loss_slider, "0")
   expect tab.texts(css(".premium")) == ["No sheet here is cheaper to use."]
 }
 
@@ -87,12 +86,12 @@ test "a rate at the very end of the slider can be pressed" {
   tab = open_tab("/")
   tab.type("Price, Heritage Twill", "10.48")
   tab.click("10.0%")
-  expect tab.value(slider) == "100"
+  expect tab.value(loss_slider) == "100"
 }
 
 test "a cheap quote that comes third doesn't change the winner" {
   tab = open_tab("/")
-  tab.type(slider, "19")
+  tab.type(loss_slider, "19")
   verdict = tab.texts(css(".winner h2, .outlook"))
   expect verdict == [
     "Harbor Percale",
@@ -106,7 +105,7 @@ test "a cheap quote that comes third doesn't change the winner" {
     ("Price", "4.00"), ("Weight", "1.10"), ("Washes survived", "80"), ("Feel", "2"),
     ("Ease of ironing", "3"),
   ]
-  for (label, text) in figures { tab.type("{label}, Bargain Poly", text) }
+  fill_in(tab, "Bargain Poly", figures)
   expect tab.texts(css(".thread-plum .ticket")) == ["3rd place"]
   expect tab.texts(css(".winner h2, .outlook")) == verdict
   expect tab.texts(css(".race .score")) == ["68.3", "69.0", "61.2", "62.0"]
@@ -115,7 +114,7 @@ test "a cheap quote that comes third doesn't change the winner" {
 test "erasing a mark of a sheet that's losing doesn't change the winner" {
   tab = open_tab("/")
   tab.type("Weight given to ease of ironing", "0")
-  tab.type(slider, "14")
+  tab.type(loss_slider, "14")
   before = tab.texts(css(".winner h2, .outlook"))
   expect before == twill_leads
   tab.type("Ease of ironing, Everyday Muslin", "")
