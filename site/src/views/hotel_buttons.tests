@@ -46,3 +46,13 @@ test "all 40 hotels show, and if the list has filled up, Undo waits for room" {
   tab.click("Put it back")
   expect rates(tab).size == 40 and rates(tab)[..3] == ["0.2%", "0.5%", "2.3%"]
 }
+
+test "a list that's filled with blank hotels says that it's full, and the order leaves them out" {
+  tab = open_tab("/")
+  for _ in 0..37 { tab.click("Add a hotel") }
+  expect tab.is_visible("The list is full, at 40 hotels.")
+  expect tab.texts(css(".slip p")) == [
+    "Order 56 cases of Heritage Twill: 1,344 sheets, for $18,144.00.",
+    "The order may fall short. It leaves out 37 hotels, which are incomplete.",
+  ]
+}

@@ -1,6 +1,6 @@
 import json
 import random
-import test_tabs { BrowserTab, css, open_tab }
+import test_tabs { BrowserTab, css, open_tab, role }
 import ../book { Book }
 import ../hotel { Hotel }
 import ../hotels { Hotels }
@@ -45,6 +45,12 @@ test "each complete sample has its order, in the book's currency" {
   expect orders(tab) == sample_orders.map(line => line.replace("$", "€"))
 }
 
+test "sorting the orders leaves the sentence with the winner" {
+  tab = open_tab("/")
+  tab.click(role(:button, "Running cost"))
+  expect orders(tab) == sample_orders.reversed() and slip(tab) == [twill_sentence]
+}
+
 test "an incomplete hotel's sheets aren't ordered for" {
   tab = open_tab("/")
   tab.type("Sheets missing, Airport Lodge", "10,401")
@@ -86,6 +92,14 @@ test "one hotel at the limit, counted for a week, needs a billion uses in two ye
     == "Heritage Twill | 3,466,667 | 144,445 | 3,466,680 | $46,800,180.00 | $319,799,968"
 }
 
+test "one week of each is written in the singular, and covers just the sheets that were sent" {
+  tab = open_tab("/")
+  for field in [counted, to_last] { tab.type(field, "1") }
+  expect tab.texts(css(".weeks .unit:last-child")) == ["week", "week"]
+  expect uses_shown(tab) == "104,000 uses"
+  expect slip(tab) == ["Order 28 cases of Heritage Twill: 672 sheets, for $9,072.00."]
+}
+
 test "while weeks are blank or refused, the number from before the edit stands" {
   (field, sample) = each((counted, 13), (to_last, 26))
   tab = open_tab("/")
@@ -119,6 +133,18 @@ test "a higher overall rate leaves the order alone, with a warning until it's pr
   tab.click(each("1.9%, your overall rate", "1.9%, order at your overall rate"))
   expect slip(tab) == ["Order 125 cases of Harbor Percale: 4,500 sheets, for $41,400.00."]
   expect orders(tab)[0] == "Harbor Percale | 4,498 | 125 | 4,500 | $41,400.00 | $89,734"
+}
+
+test "the slider's two lowest rates have their own words, and an order there may fall short" {
+  tab = open_tab("/")
+  tab.type(loss_slider, "0")
+  expect tab.texts(css(".loss-words")) == ["Every sheet comes back."]
+  tab.type(loss_slider, "1")
+  expect tab.texts(css(".loss-words")) == ["Of 1,000 sent out, 1 never comes back."]
+  expect slip(tab) == [
+    "Order 34 cases of Heritage Twill: 816 sheets, for $11,016.00.",
+    "The order may fall short. The slider is at 0.1%, but your overall rate is 0.5%.",
+  ]
 }
 
 test "a lower overall rate is given without a warning" {

@@ -29,3 +29,23 @@ test "a price that was typed with the old sign is kept, and the new sign is take
   tab.type("Currency", "£")
   expect tab.value("Washing costs you") == "0.09" and tab.count(css(".field p")) == 0
 }
+
+test "a count, a case, weeks and the share take no sign, not even the book's own" with test_tabs {
+  tab = open_tab("/")
+  tab.type("Currency", "£")
+  tab.type("Sheets sent, The Grand", "£62,400")
+  tab.type("Sheets in a case, Heritage Twill", "£24")
+  tab.type("The order must last", "£26")
+  tab.type("Hotels repay", "£40")
+  expect tab.texts(css(".field p")) == [
+    "Enter a whole number from 1 to 999. Until then, it’s sold singly.",
+    "Enter a whole number from 0 to 100. Until then, it stays at 0.",
+    "Enter a whole number from 1 to 9,999,999, written like 1200 or 1,200.",
+    "Enter a whole number from 1 to 104. Until then, it stays at 26.",
+  ]
+  expect tab.texts(css(".slip p")) == [
+    "Order 535 sheets of Heritage Twill, for £7,222.50.",
+    "The order may fall short. It leaves out The Grand, which is incomplete.",
+    "The slider is at 0.5%, but your overall rate is 0.9%.",
+  ]
+}
