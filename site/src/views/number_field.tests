@@ -1,35 +1,63 @@
+import json
 import random
 import test_tabs { BrowserTab, css, open_tab }
+import ../book { Book }
 import ../cost { Cloth, Tariff }
 import ../display
 import ../samples
 
 // One field of each kind. `sample` is what it starts at, and `one` is how many small units make 1.
-table Field | label: Str                        | sample: Int | one: Int | is_rate: Bool {
-  washing   | "Washing costs you"               | 90          | 1000     | true
-  drying    | "Drying costs you"                | 60          | 1000     | true
-  price     | "Price, Heritage Twill"           | 1350        | 100      | false
-  weight    | "Weight, Heritage Twill"          | 1750        | 1000     | false
-  washes    | "Washes survived, Heritage Twill" | 300         | 1        | false
-  feel      | "Feel, Heritage Twill"            | 9           | 1        | false
-  ironing   | "Ease of ironing, Heritage Twill" | 8           | 1        | false
+table Field | label: Str                         | sample: Int | one: Int | is_required: Bool {
+  washing   | "Washing costs you"                | 90          | 1000     | true
+  drying    | "Drying costs you"                 | 60          | 1000     | true
+  share     | "Hotels repay"                     | 0           | 1        | true
+  price     | "Price, Heritage Twill"            | 1350        | 100      | false
+  weight    | "Weight, Heritage Twill"           | 1750        | 1000     | false
+  washes    | "Washes survived, Heritage Twill"  | 300         | 1        | false
+  feel      | "Feel, Heritage Twill"             | 9           | 1        | false
+  ironing   | "Ease of ironing, Heritage Twill"  | 8           | 1        | false
+  case_size | "Sheets in a case, Heritage Twill" | 24          | 1        | false
+  count     | "Sheets sent, The Grand"           | 62_400      | 1        | false
+  weeks     | "The order must last"              | 26          | 1        | true
 }
 
-table Entry | text: Str | number: Int? {
-  three     | "3"       | 3
-  seven     | "7"       | 7
-  blank     | ""        | none
-  too_large | "7000"    | none
+table Entry | number: Int? {
+  three     | 3
+  seven     | 7
+  blank     | none
+  too_large | none
+}
+
+fn Entry.text_for(self, field: Field) -> Str {
+  match self {
+    :three => "3"
+    :seven => "7"
+    :blank => ""
+    :too_large => if field is :count { "70000000" } else { "7000" }
+  }
 }
 
 type Ending = stay | press_enter | press_tab | reload
 data Edit { field: Field, entry: Entry, ending: Ending }
 
+// `figures` has one for each field, in the table's order.
 fn cost_shown(figures: [Int?]) -> Text {
-  [some(washing), some(drying), some(price), some(weight), some(washes), some(_), some(_)] =
-    figures else return "incomplete"
-  cost = Cloth { price, weight, washes }.cost_per_use(Tariff { washing, drying }, samples.loss)
+  [some(washing), some(drying), some(share), ..] = figures else panic("these are required")
+  [some(price), some(weight), some(washes), some(_), some(_), ..] =
+    figures[Int(Field.price)..] else return "incomplete"
+  cost =
+    Cloth { price, weight, washes }.cost_per_use(Tariff { washing, drying, share }, samples.loss)
   "{display.cost_of_a_use(cost, :dollars)} a use"
+}
+
+// Returns each field's figure from the saved book, since not all of them show in the twill's cost.
+fn saved_figures(tab: BrowserTab) -> List<Int?> {
+  book = json.decode<Book>(tab.stored(:local, "book") else json.encode(Book.of_samples()))
+  (tariff, twill) = (book.comparison.tariff, book.comparison.sheets[0])
+  [
+    tariff.washing, tariff.drying, tariff.share, twill.price, twill.weight, twill.washes,
+    twill.feel, twill.ironing, twill.case_size, book.hotels.all[0].sent, book.weeks.to_last,
+  ]
 }
 
 // Makes the edits on the page and in a plain list, and compares the two after each key and ending.
@@ -41,14 +69,14 @@ fn check_edits(edits: [Edit]) {
   for i, change in edits {
     Edit { field, entry, ending } = change
     if i > 0 and edits[i - 1].field != field { finished = in_use }
-    tab.type(field.label, entry.text)
+    tab.type(field.label, entry.text_for(field))
     in_use[Int(field)] = match entry.number {
       some(number) => number * field.one
-      none if field.is_rate => finished[Int(field)]
+      none if field.is_required => finished[Int(field)]
       none => none
     }
 
-    expect tab.texts(shown) == [cost_shown(in_use)]
+    expect tab.texts(shown) == [cost_shown(in_use)] and saved_figures(tab) == in_use
     match ending {
       :stay => continue
       :press_enter => tab.press("enter")
@@ -57,7 +85,7 @@ fn check_edits(edits: [Edit]) {
     }
 
     finished = in_use
-    expect tab.texts(shown) == [cost_shown(in_use)]
+    expect tab.texts(shown) == [cost_shown(in_use)] and saved_figures(tab) == in_use
   }
 }
 
@@ -108,17 +136,18 @@ test "a sign is only taken if it's the book's own, on a price or a rate" with te
   var in_use = Field.all.map(field => some(field.sample))
   for field in Field.all {
     for sign in ["$", "£", "€", "¥", "$ ", "£ ", "€ ", ""] {
-      is_taken = sign == "" or (sign.trim() == currency and (field.is_rate or field is :price))
+      is_taken = sign == "" or (sign.trim() == currency and field is :washing | :drying | :price)
       number = if in_use[Int(field)] == 3 * field.one { 7 } else { 3 }
       tab.type(field.label, "{sign}{number}")
       tab.press("enter")
       if is_taken {
         in_use[Int(field)] = number * field.one
-      } else if not field.is_rate {
+      } else if not field.is_required {
         in_use[Int(field)] = none
       }
 
       expect (field, sign, is_refused(tab, field)) == (field, sign, not is_taken)
+      expect saved_figures(tab) == in_use
       expect tab.texts(css(".race .thread-indigo .cost"))
         == [cost_shown(in_use).replace("$", currency)]
     }
@@ -138,7 +167,7 @@ test "a new currency changes no figure, and each field shows its own or is refus
       if leaves_the_field { tab.press("tab") }
 
       was_taken = sign.trim() is "" | "$"
-      number: Int? = if was_taken { 3 } else if field.is_rate { 7 } else { none }
+      number: Int? = if was_taken { 3 } else if field.is_required { 7 } else { none }
       in_use =
         Field.all.map(it => if it == field { number.map(n => n * it.one) } else { some(it.sample) })
       for currency in ["€", "£", "$"] {
