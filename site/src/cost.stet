@@ -1,5 +1,6 @@
 // What one use of a sheet costs. All of it is worked out in whole numbers of small units, so the
 // claims hold for the very numbers that the page uses, rounding included.
+import ./rounding { rounded }
 
 // Costs and expected uses are counted in millionths.
 pub const million = 1_000_000
@@ -176,7 +177,7 @@ pub fn cents_per_thousand(cost: Int) -> Int {
   // It's the nearest cent, and a half rounds up.
   claim if cost >= 0 { -5 < 10 * result - cost <= 5 }
 
-  (cost + 5) / 10
+  rounded(cost, 10)
 }
 
 // Whether `cents` is less than a cent from the price of enough sheets for a thousand uses.

@@ -1,6 +1,7 @@
 // How numbers are written on the page.
 import ./cost { Loss, Uses, million }
 import ./ranking { Priorities, full_marks }
+import ./rounding { rounded }
 import ./units { Currency }
 
 // Writes a count of small units as a decimal, so that 1350 with two places is "13.50".
@@ -9,9 +10,6 @@ pub fn decimal(units: Int, places: Size) -> Text {
   scale = 10.pow(places)
   "{(units / scale).with_commas()}.{(units % scale).zero_pad(places)}"
 }
-
-// Divides, and rounds a half up.
-pub fn rounded(amount: Int, divisor: Int) -> Int { (2 * amount + divisor) / (2 * divisor) }
 
 pub fn percent(loss: Loss) -> Text { "{decimal(loss, 1)}%" }
 

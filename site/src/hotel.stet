@@ -1,7 +1,7 @@
 // A hotel's counts as the owner has entered them, and the loss rate that they give.
 import ./cost { Loss, total_loss }
-import ./display { rounded }
 import ./ranking { Comparison }
+import ./rounding { rounded }
 import ./standings { Standing, winners_at, winning_positions, winning_titles }
 
 pub const max_hotels = 40

@@ -1,9 +1,9 @@
 // How many of each sheet to order from the mill, and what they cost.
 import fields
 import ./cost { Cloth, Loss, Tariff, expected_uses, million }
-import ./display { rounded }
 import ./hotel { Tally, max_count, max_hotels }
 import ./ranking { Comparison }
+import ./rounding { rounded }
 import ./sheet { CaseSize, Thread }
 import ./standings { Standing }
 
@@ -78,8 +78,7 @@ pub fn Order.new(
     cases: if case_size is none { none } else { cases },
     bought,
     bill: rounded(bought * cloth.price, cloth.lot.sheets),
-    // At the limits, the millionths don't fit in an Int.
-    running_cost: Int((i128(uses) * cloth.cost_per_use(tariff, loss) + million / 2) / million),
+    running_cost: rounded(i128(uses) * cloth.cost_per_use(tariff, loss), million),
   }
 }
 

@@ -1,6 +1,6 @@
 // The three sliders that weight the owner's marks against cost.
-import ../display
 import ../ranking { Priorities, Priority, top_priority }
+import ../rounding { rounded }
 import ../state
 import ./slider { Slider }
 
@@ -37,7 +37,7 @@ view Dial(label: Str, priority: Priority, on.set: Priority) {
       if priority == 0 {
         "ignored"
       } else {
-        "{display.rounded(100 * priority, state.comparison.priorities.total())}% of the score"
+        "{rounded(100 * priority, state.comparison.priorities.total())}% of the score"
       }
     </span>
     <Slider
