@@ -1,3 +1,5 @@
+import ./life { expected_uses, max_washes, total_loss }
+
 const tariff = Tariff { washing: 50, drying: 30 }
 const cloth = Cloth { price: 1200, weight: 1500, washes: 3 }
 
@@ -13,15 +15,6 @@ test "when half vanish on each trip, three washes give 1 + 1/2 + 1/4 uses" {
 
 test "a sheet that never comes back is used once" {
   expect cloth.cost_per_use(tariff, total_loss) == 12_120_000
-}
-
-test "expected uses match the geometric series to a thousandth of a trip" (
-  washes: Washes,
-  loss: Loss,
-) {
-  share = F64(loss) / 1000.0
-  exact = if loss == 0 { F64(washes) } else { (1.0 - (1.0 - share).pow(F64(washes))) / share }
-  expect (F64(expected_uses(washes, loss)) / 1e6 - exact).abs() < 0.001
 }
 
 test "losses are charged with what they add to wear" {

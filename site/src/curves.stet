@@ -1,6 +1,6 @@
 // What the chart draws.
-import ./cost { Loss, expected_uses, million, total_loss }
 import ./display
+import ./life { Loss, expected_uses, million, total_loss }
 import ./ranking { Comparison, Priorities }
 import ./sheet { Thread }
 import ./standings {

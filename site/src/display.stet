@@ -1,5 +1,5 @@
 // How numbers are written on the page.
-import ./cost { Loss, Uses, million }
+import ./life { Loss, Uses, million }
 import ./ranking { Priorities, full_marks }
 import ./rounding { rounded }
 import ./units { Currency }

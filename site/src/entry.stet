@@ -1,8 +1,9 @@
 // Reads the figures that the owner types, and writes them back.
 import unicode
-import ./cost { full_share, max_price, max_rate, max_washes, max_weight }
+import ./cost { full_share, max_price, max_rate, max_weight }
 import ./display
 import ./hotel { Hotel, max_count }
+import ./life { max_washes }
 import ./order { max_weeks }
 import ./sheet { Sheet, max_case_size, top_mark }
 import ./units { Currency }

@@ -1,6 +1,6 @@
 // Finds the loss rates at which a sheet gives up first place. A lead can change hands more than
 // once as losses rise, so these try each rate in turn, and can't use a binary search.
-import ./cost { Loss, total_loss }
+import ./life { Loss, total_loss }
 import ./ranking { Comparison }
 
 // Every sheet's place at every loss rate. It's worked out once, so that moving the slider is cheap.

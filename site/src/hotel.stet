@@ -1,5 +1,5 @@
 // A hotel's counts as the owner has entered them, and the loss rate that they give.
-import ./cost { Loss, total_loss }
+import ./life { Loss, total_loss }
 import ./ranking { Comparison }
 import ./rounding { rounded }
 import ./standings { Standing, winners_at, winning_positions, winning_titles }

@@ -3,9 +3,9 @@
 // trips round, so every step is checked for every life as the page is built. None of this runs in
 // the page.
 import ./cost {
-  Cloth, Loss, Share, Tariff, Uses, Washes, a_smaller_part_costs_no_more, expected_uses, full_share,
-  max_washes, million, total_loss, unrepaid, uses_left, whole_price,
+  Cloth, Share, Tariff, a_smaller_part_costs_no_more, full_share, unrepaid, whole_price,
 }
+import ./life { Loss, Uses, Washes, expected_uses, max_washes, million, total_loss, uses_left }
 
 // A sheet makes `uses` trips at `loss`, and `fewer` at the next rate up. Either its losses were
 // wholly repaid before the step, or the step doesn't lower the unrepaid part of its price per use.

@@ -1,7 +1,8 @@
 // How many of each sheet to order from the mill, and what they cost.
 import fields
-import ./cost { Cloth, Loss, Tariff, expected_uses, million }
+import ./cost { Cloth, Tariff }
 import ./hotel { Tally, max_count, max_hotels }
+import ./life { Loss, expected_uses, million }
 import ./ranking { Comparison }
 import ./rounding { rounded }
 import ./sheet { CaseSize, Thread }

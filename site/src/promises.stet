@@ -1,10 +1,9 @@
 // The promises about the ranking and the order as a whole. Nothing here runs.
-import ./cost {
-  Cloth, Loss, Tariff, a_dozen_costs_the_same, expected_uses, losses_shorten_life, million,
-}
+import ./cost { Cloth, Tariff, a_dozen_costs_the_same }
 import ./doublings { a_dearer_cost_has_more_doublings }
 import ./hotel { Hotel }
 import ./hotels { Hotels }
+import ./life { Loss, expected_uses, losses_shorten_life, million }
 import ./order { Demand, Order }
 import ./ranking { Comparison, Priorities, full_marks, lowest, outscores }
 import ./sheet { CaseSize, Sheet }

@@ -1,7 +1,8 @@
 // Scores the sheets, and puts them in order. The promises that span several calls are in
 // promises.stet.
-import ./cost { Cost, Loss, Tariff }
+import ./cost { Cost, Tariff }
 import ./doublings { a_dearer_cost_has_more_doublings, doublings, one_doubling }
+import ./life { Loss }
 import ./sheet { Sheet, top_mark }
 
 // The weights are called priorities here, to keep them apart from what a sheet weighs.

@@ -1,5 +1,6 @@
 // A candidate as its owner has entered it, which may have gaps.
-import ./cost { Cloth, Lot, Price, Washes, Weight }
+import ./cost { Cloth, Lot, Price, Weight }
+import ./life { Washes }
 
 pub const top_mark = 10
 pub type Mark = Int where 1 <= it <= top_mark

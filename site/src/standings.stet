@@ -1,5 +1,6 @@
 // Gathers what the page shows about each sheet that's in the running.
-import ./cost { Cost, Loss }
+import ./cost { Cost }
+import ./life { Loss }
 import ./ranking { Comparison, Score, is_unbeaten }
 import ./sheet { Figures, Sheet, Thread }
 import ./titles { titles_of }

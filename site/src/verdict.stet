@@ -1,7 +1,8 @@
 // The sentences under the winner, and the one that gives its order.
-import ./cost { Loss, cents_per_thousand }
+import ./cost { cents_per_thousand }
 import ./display
 import ./handover { Forecast }
+import ./life { Loss }
 import ./order { SheetOrder }
 import ./ranking { Comparison }
 import ./standings { Standing, winners_at, winning_titles }

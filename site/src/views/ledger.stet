@@ -1,9 +1,10 @@
 // Where each sheet's cost per use comes from, the washing and drying rates, and what hotels repay.
 import fields
 import extra/data_table
-import ../cost { Bill, Rate, Tariff, Uses, expected_uses }
+import ../cost { Bill, Rate, Tariff }
 import ../display
 import ../entry { rate_scale, share_scale }
+import ../life { Uses, expected_uses }
 import ../sheet { Thread }
 import ../standings { Standing }
 import ../state

@@ -1,5 +1,5 @@
-import ../cost { Loss }
 import ../display
+import ../life { Loss }
 import ../state { slider_end }
 
 // A loss rate that takes the slider there, if it reaches. The focus stays where it is, since the

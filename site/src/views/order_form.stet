@@ -1,8 +1,8 @@
 // What to order from the mill, and the weeks that it's worked out from.
 import extra/data_table
-import ../cost { Loss }
 import ../display
 import ../entry { weeks_scale }
+import ../life { Loss }
 import ../order { SheetOrder, orders_for }
 import ../standings { Standing }
 import ../state { slider_end }

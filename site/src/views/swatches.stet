@@ -1,7 +1,8 @@
 // The candidates, side by side, where their figures are entered.
-import ../cost { Lot, expected_uses }
+import ../cost { Lot }
 import ../display
 import ../entry { Figure, case_scale, missing_figures }
+import ../life { expected_uses }
 import ../sheet { Sheet, top_mark }
 import ../standings { Standing }
 import ../state
