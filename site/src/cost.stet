@@ -3,7 +3,6 @@
 import ./life {
   Loss, Uses, Washes, expected_uses, million, more_washes_never_shorten_life, total_loss, uses_left,
 }
-import ./rounding { rounded }
 
 // These limits are far past any real sheet, and keep every sum within an Int.
 pub const max_price = 99_999
@@ -40,7 +39,7 @@ pub fn unrepaid(share: Share, loss: Loss, uses: Uses) -> Part { whole_price - sh
 
 // Returns part of a price, spread over the uses of all the sheets that it buys. That takes one
 // division, so neither a twelfth nor what's repaid is rounded on the way.
-fn purchase_cost(price: Price, lot: Lot, uses: Uses, part: Part = whole_price) -> Int {
+pub fn purchase_cost(price: Price, lot: Lot, uses: Uses, part: Part = whole_price) -> Int {
   price * part / (10 * lot.sheets * uses)
 }
 
@@ -73,17 +72,7 @@ proof fn the_whole_price_is_spread(price: Price, lot: Lot, uses: Uses) {
   claim purchase_cost(price, lot, uses) == price * 10_000 * million / (lot.sheets * uses)
 }
 
-proof fn the_share_comes_off(price: Price, lot: Lot, uses: Uses, share: Share, loss: Loss) {
-  spec saved = purchase_cost(price, lot, uses)
-    - purchase_cost(price, lot, uses, part: unrepaid(share, loss, uses))
-
-  require uses * loss <= total_loss * million
-
-  claim saved >= 0
-  claim (saved - 1) * 10 * lot.sheets < share * price * loss < (saved + 1) * 10 * lot.sheets
-}
-
-fn laundering_cost(weight: Weight, tariff: Tariff) -> Int {
+pub fn laundering_cost(weight: Weight, tariff: Tariff) -> Int {
   weight * (tariff.washing + tariff.drying)
 }
 
@@ -91,7 +80,7 @@ fn laundering_cost(weight: Weight, tariff: Tariff) -> Int {
 pub data Cloth { price: Price, lot: Lot = :each, weight: Weight, washes: Washes }
 
 // The uses that the price pays for.
-spec fn Cloth.uses_bought(self, loss: Loss) -> Int {
+pub spec fn Cloth.uses_bought(self, loss: Loss) -> Int {
   if @lot is :dozen { 12 * uses_left(@washes, loss) } else { uses_left(@washes, loss) }
 }
 
@@ -122,75 +111,6 @@ pub fn Cloth.cost_per_use(self, tariff: Tariff, loss: Loss) -> Cost {
   proof the_whole_price_is_spread(@price, @lot, @washes * million)
   prove net_of_repayment == net
   max(net_of_repayment, wear) + laundering_cost(@weight, tariff)
-}
-
-// What a thousand uses cost, in cents. `wear` is what would be spent on sheets if none were lost,
-// `losses` is what's spent on top of that, and `repaid` is what's taken off for the hotels' share.
-pub data Bill { wear: Int, losses: Int, repaid: Int = 0, laundering: Int, total: Int }
-
-pub fn cents_per_thousand(cost: Int) -> Int {
-  // It's the nearest cent, and a half rounds up.
-  claim if cost >= 0 { -5 < 10 * result - cost <= 5 }
-
-  rounded(cost, 10)
-}
-
-// Whether `cents` is less than a cent from the price of enough sheets for a thousand uses.
-spec fn buys_a_thousand_uses(cents: Int, price: Price, uses_bought: Int) -> Bool {
-  (cents - 1) * uses_bought < 1000 * million * price < (cents + 1) * uses_bought
-}
-
-proof fn rounding_loses_under_a_cent(cents: Int, price: Price, lot: Lot, uses_each: Uses) {
-  require 10 * (cents - 1) < purchase_cost(price, lot, uses_each) < 10 * (cents + 1)
-  claim buys_a_thousand_uses(cents, price, lot.sheets * uses_each)
-}
-
-// The running totals are rounded, and not the parts, so that the parts add up to the cent.
-pub fn Cloth.bill(self, tariff: Tariff, loss: Loss) -> Bill {
-  claim result.total == cents_per_thousand(@cost_per_use(tariff, loss))
-  claim result.wear + result.losses - result.repaid + result.laundering == result.total
-  claim result.wear >= 0 and 0 <= result.repaid <= result.losses
-  claim if tariff.share == 0 or loss == 0 { result.repaid == 0 }
-  claim result.wear > 0 or (@lot is :dozen and @price < 12)
-  claim result.laundering == (@weight * tariff.washing + @weight * tariff.drying + 5) / 10
-  claim result.losses - result.repaid == result.total - cents_per_thousand(@cost_per_use(tariff, 0))
-  claim buys_a_thousand_uses(result.wear, @price, @lot.sheets * @washes * million)
-  claim buys_a_thousand_uses(result.wear + result.losses, @price, @uses_bought(loss))
-
-  // What's repaid is within a cent of the share of `loss` sheets' price, unless that's more than
-  // the losses, and then it's all of them.
-  spec charged = tariff.share * @price * loss
-  claim (result.repaid - 1) * 100 * @lot.sheets < charged
-  claim charged < (result.repaid + 1) * 100 * @lot.sheets or result.repaid == result.losses
-  claim never panics
-
-  laundering = cents_per_thousand(laundering_cost(@weight, tariff))
-  without_losses = cents_per_thousand(@cost_per_use(tariff, 0))
-  with_losses = cents_per_thousand(@cost_per_use(Tariff { ..tariff, share: 0 }, loss))
-  total = cents_per_thousand(@cost_per_use(tariff, loss))
-
-  proof the_share_comes_off(@price, @lot, expected_uses(@washes, loss), tariff.share, loss)
-
-  // Each of these is the difference of two rounded totals.
-  proof rounding_loses_under_a_cent(
-    without_losses - laundering,
-    @price,
-    @lot,
-    expected_uses(@washes, 0),
-  )
-  proof rounding_loses_under_a_cent(
-    with_losses - laundering,
-    @price,
-    @lot,
-    expected_uses(@washes, loss),
-  )
-  Bill {
-    wear: without_losses - laundering,
-    losses: with_losses - without_losses,
-    repaid: with_losses - total,
-    laundering,
-    total,
-  }
 }
 
 proof fn a_lower_price_costs_no_more(better: Cloth, worse: Cloth, uses: Uses, part: Part) {

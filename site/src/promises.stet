@@ -3,6 +3,7 @@ import ./cost { Cloth, Tariff, a_dozen_costs_the_same }
 import ./doublings { a_dearer_cost_has_more_doublings }
 import ./hotel { Hotel }
 import ./hotels { Hotels }
+import ./ledger_line { LedgerLine }
 import ./life { Loss, expected_uses, losses_shorten_life, million }
 import ./order { Demand, Order }
 import ./ranking { Comparison, Priorities, full_marks, lowest, outscores }
@@ -248,8 +249,8 @@ pub proof fn a_higher_share_only_saves_money(
   claim cloth.cost_per_use(high, loss) <= cloth.cost_per_use(low, loss)
   claim after == Order { ..before, running_cost: after.running_cost }
   claim after.running_cost <= before.running_cost
-  claim cloth.bill(high, loss).wear == cloth.bill(low, loss).wear
-  claim cloth.bill(high, loss).losses == cloth.bill(low, loss).losses
+  claim LedgerLine(cloth, high, loss).wear == LedgerLine(cloth, low, loss).wear
+  claim LedgerLine(cloth, high, loss).losses == LedgerLine(cloth, low, loss).losses
 }
 
 pub proof fn with_no_losses_the_share_changes_nothing(a: Comparison, b: Comparison) {
@@ -306,7 +307,7 @@ pub proof fn a_dozen_at_twelve_times_the_price_is_the_same(
   require single.lot is :each and dozen.lot is :dozen and dozen.price == 12 * single.price
   require single.weight == dozen.weight and single.washes == dozen.washes
   claim dozen.cost_per_use(tariff, loss) == single.cost_per_use(tariff, loss)
-  claim dozen.bill(tariff, loss) == single.bill(tariff, loss)
+  claim LedgerLine(dozen, tariff, loss) == LedgerLine(single, tariff, loss)
   claim Order(dozen, case_size, tariff, loss, uses) == Order(single, case_size, tariff, loss, uses)
 
   a_dozen_costs_the_same(single, dozen, tariff, loss)

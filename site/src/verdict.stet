@@ -1,7 +1,7 @@
 // The sentences under the winner, and the one that gives its order.
-import ./cost { cents_per_thousand }
 import ./display
 import ./handover { Forecast }
+import ./ledger_line { cents_per_thousand }
 import ./life { Loss }
 import ./order { SheetOrder }
 import ./ranking { Comparison }

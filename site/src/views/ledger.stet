@@ -1,9 +1,10 @@
 // Where each sheet's cost per use comes from, the washing and drying rates, and what hotels repay.
 import fields
 import extra/data_table
-import ../cost { Bill, Rate, Tariff }
+import ../cost { Rate, Tariff }
 import ../display
 import ../entry { rate_scale, share_scale }
+import ../ledger_line { LedgerLine }
 import ../life { Uses, expected_uses }
 import ../sheet { Thread }
 import ../standings { Standing }
@@ -11,7 +12,8 @@ import ../state
 import ./number_field { RequiredField }
 import ./unit_picker { UnitPicker }
 
-data Line {
+// A line as the table sorts and draws it.
+data Row {
   thread: Thread,
   title: Text,
   trips: Uses,
@@ -22,13 +24,14 @@ data Line {
   total: Int,
 }
 
-Line is fields.Fields
+Row is fields.Fields
 
-fn line_for(standing: Standing) -> Line {
+fn row_for(standing: Standing) -> Row {
   cloth = standing.figures.cloth
   trips = expected_uses(cloth.washes, state.loss)
-  Bill { wear, losses, repaid, laundering, total } = cloth.bill(state.comparison.tariff, state.loss)
-  Line {
+  LedgerLine { wear, losses, repaid, laundering, total } =
+    LedgerLine(cloth, state.comparison.tariff, state.loss)
+  Row {
     thread: standing.thread,
     title: standing.title,
     trips,
@@ -52,8 +55,8 @@ pub view Ledger() {
     data_table.column("total", "In all"),
   ].filter(column => column.field != "repaid" or @has_share)
   live table = data_table.table(
-    state.standings.map(it => line_for(it)),
-    line => line.thread.name,
+    state.standings.map(it => row_for(it)),
+    row => row.thread.name,
     @columns,
     default_sort: "total",
   )
@@ -70,15 +73,15 @@ pub view Ledger() {
     class="ledger"
     class.in-pane={@has_share}
   >
-    view cell(line, field) {
+    view cell(row, field) {
       match field {
-        "title" => <span class="sheet thread-{line.thread.name}">{line.title}</span>
-        "trips" => "{display.trips(line.trips)}"
-        "wear" => "{display.money(line.wear, state.currency)}"
-        "losses" => "{display.money(line.losses, state.currency)}"
-        "repaid" => "{display.money(line.repaid, state.currency)}"
-        "laundering" => "{display.money(line.laundering, state.currency)}"
-        else => <strong>{display.money(line.total, state.currency)}</strong>
+        "title" => <span class="sheet thread-{row.thread.name}">{row.title}</span>
+        "trips" => "{display.trips(row.trips)}"
+        "wear" => "{display.money(row.wear, state.currency)}"
+        "losses" => "{display.money(row.losses, state.currency)}"
+        "repaid" => "{display.money(row.repaid, state.currency)}"
+        "laundering" => "{display.money(row.laundering, state.currency)}"
+        else => <strong>{display.money(row.total, state.currency)}</strong>
       }
     }
   </data_table.Table>
