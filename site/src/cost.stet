@@ -1,8 +1,6 @@
 // What one use of a sheet costs. All of it is worked out in whole numbers of small units, so the
 // claims hold for the very numbers that the page uses, rounding included.
-import ./life {
-  Loss, Uses, Washes, expected_uses, million, more_washes_never_shorten_life, total_loss, uses_left,
-}
+import ./life { Loss, Uses, Washes, expected_uses, million, total_loss, uses_left }
 
 // These limits are far past any real sheet, and keep every sum within an Int.
 pub const max_price = 99_999
@@ -25,65 +23,18 @@ pub type Rate = Int where 1 <= it <= max_rate
 pub const full_share = 100
 pub type Share = Int where 0 <= it <= full_share
 
+// All that the laundry itself brings to the cost of a use, which is the same for every sheet: what
+// it pays for laundering, and what it charges hotels for a loss. Saved books have this shape too.
 pub data Tariff { washing: Rate, drying: Rate, share: Share = 0 }
 
 pub type Cost = Int where 1 <= it <= 2000 * million
 
-// Parts of a price are counted in these units, in which a share of a chance of vanishing is exact.
-pub const whole_price = full_share * total_loss * million
-pub type Part = Int where 0 <= it <= whole_price
-
-// Returns the part of a sheet's price that hotels don't repay, on average. `loss * uses` is the
-// chance that the sheet vanishes before it wears out.
-pub fn unrepaid(share: Share, loss: Loss, uses: Uses) -> Part { whole_price - share * loss * uses }
-
-// Returns part of a price, spread over the uses of all the sheets that it buys. That takes one
-// division, so neither a twelfth nor what's repaid is rounded on the way.
-pub fn purchase_cost(price: Price, lot: Lot, uses: Uses, part: Part = whole_price) -> Int {
-  price * part / (10 * lot.sheets * uses)
-}
-
-proof fn division_keeps_order(a: Int, b: Int, c: Int, d: Int) {
-  require a >= 0 and b > 0 and c >= 0 and d > 0 and a * d <= c * b
-  claim a / b <= c / d
-}
-
-pub proof fn a_smaller_part_costs_no_more(
-  price: Price,
-  lot: Lot,
-  part: Part,
-  uses: Uses,
-  other_part: Part,
-  other_uses: Uses,
-) {
-  require part * other_uses <= other_part * uses
-  claim purchase_cost(price, lot, uses, part: part)
-    <= purchase_cost(price, lot, other_uses, part: other_part)
-
-  division_keeps_order(
-    price * part,
-    10 * lot.sheets * uses,
-    price * other_part,
-    10 * lot.sheets * other_uses,
-  )
-}
-
-proof fn the_whole_price_is_spread(price: Price, lot: Lot, uses: Uses) {
-  claim purchase_cost(price, lot, uses) == price * 10_000 * million / (lot.sheets * uses)
-}
-
-pub fn laundering_cost(weight: Weight, tariff: Tariff) -> Int {
-  weight * (tariff.washing + tariff.drying)
-}
-
 // The figures of a sheet that its cost depends on.
 pub data Cloth { price: Price, lot: Lot = :each, weight: Weight, washes: Washes }
 
-// The uses that the price pays for.
-pub spec fn Cloth.uses_bought(self, loss: Loss) -> Int {
-  if @lot is :dozen { 12 * uses_left(@washes, loss) } else { uses_left(@washes, loss) }
-}
-
+// This is README.md's formula, with "repaid" taken off the price before that's divided:
+//
+//     cost per use = max(unrepaid price ÷ trips, price ÷ washes) + weight × (washing + drying)
 pub fn Cloth.cost_per_use(self, tariff: Tariff, loss: Loss) -> Cost {
   spec laundering = @weight * tariff.washing + @weight * tariff.drying
   spec bought = @uses_bought(loss)
@@ -107,66 +58,37 @@ pub fn Cloth.cost_per_use(self, tariff: Tariff, loss: Loss) -> Cost {
   // A part-worn sheet can be repaid for more than its loss costs. That gain is left out, since
   // losses must never make a sheet cheaper.
   wear = purchase_cost(@price, @lot, @washes * million)
+
   prove expected_uses(@washes, 0) == @washes * million
   proof the_whole_price_is_spread(@price, @lot, @washes * million)
   prove net_of_repayment == net
+
   max(net_of_repayment, wear) + laundering_cost(@weight, tariff)
 }
 
-proof fn a_lower_price_costs_no_more(better: Cloth, worse: Cloth, uses: Uses, part: Part) {
-  require better.price * worse.lot.sheets <= worse.price * better.lot.sheets
-  claim purchase_cost(better.price, better.lot, uses, part: part)
-    <= purchase_cost(worse.price, worse.lot, uses, part: part)
+// Parts of a price are counted in these units, in which a share of a chance of vanishing is exact.
+pub const whole_price = full_share * total_loss * million
+pub type Part = Int where 0 <= it <= whole_price
 
-  division_keeps_order(
-    better.price * part,
-    10 * better.lot.sheets * uses,
-    worse.price * part,
-    10 * worse.lot.sheets * uses,
-  )
+// Returns the part of a sheet's price that hotels don't repay, on average. `loss * uses` is the
+// chance that the sheet vanishes before it wears out.
+pub fn unrepaid(share: Share, loss: Loss, uses: Uses) -> Part { whole_price - share * loss * uses }
+
+// Returns part of a price, spread over the uses of all the sheets that it buys. That takes one
+// division, so neither a twelfth nor what's repaid is rounded on the way.
+pub fn purchase_cost(price: Price, lot: Lot, uses: Uses, part: Part = whole_price) -> Int {
+  price * part / (10 * lot.sheets * uses)
 }
 
-// Rounding can make two such sheets cost the same, but it can't favor the worse one.
-pub proof fn a_better_cloth_is_never_dearer(
-  better: Cloth,
-  worse: Cloth,
-  tariff: Tariff,
-  loss: Loss,
-) {
-  require better.price * worse.lot.sheets <= worse.price * better.lot.sheets
-  require better.weight <= worse.weight and better.washes >= worse.washes
-  claim better.cost_per_use(tariff, loss) <= worse.cost_per_use(tariff, loss)
-
-  more_washes_never_shorten_life(worse.washes, better.washes, loss)
-
-  spec more = expected_uses(better.washes, loss)
-  spec fewer = expected_uses(worse.washes, loss)
-  spec part = unrepaid(tariff.share, loss, fewer)
-  a_smaller_part_costs_no_more(
-    better.price,
-    better.lot,
-    unrepaid(tariff.share, loss, more),
-    more,
-    part,
-    fewer,
-  )
-  a_lower_price_costs_no_more(better, worse, fewer, part)
-  a_smaller_part_costs_no_more(
-    better.price,
-    better.lot,
-    whole_price,
-    better.washes * million,
-    whole_price,
-    worse.washes * million,
-  )
-  a_lower_price_costs_no_more(better, worse, worse.washes * million, whole_price)
+pub fn laundering_cost(weight: Weight, tariff: Tariff) -> Int {
+  weight * (tariff.washing + tariff.drying)
 }
 
-pub proof fn a_dozen_costs_the_same(single: Cloth, dozen: Cloth, tariff: Tariff, loss: Loss) {
-  require single.lot is :each and dozen.lot is :dozen and dozen.price == 12 * single.price
-  require single.weight == dozen.weight and single.washes == dozen.washes
-  claim dozen.cost_per_use(tariff, loss) == single.cost_per_use(tariff, loss)
+// The uses that the price pays for.
+pub spec fn Cloth.uses_bought(self, loss: Loss) -> Int {
+  if @lot is :dozen { 12 * uses_left(@washes, loss) } else { uses_left(@washes, loss) }
+}
 
-  a_better_cloth_is_never_dearer(single, dozen, tariff, loss)
-  a_better_cloth_is_never_dearer(dozen, single, tariff, loss)
+proof fn the_whole_price_is_spread(price: Price, lot: Lot, uses: Uses) {
+  claim purchase_cost(price, lot, uses) == price * 10_000 * million / (lot.sheets * uses)
 }

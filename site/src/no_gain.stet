@@ -2,9 +2,8 @@
 // the owner more sheets, and has hotels repay more. Which is the greater can depend on how the
 // trips round, so every step is checked for every life as the page is built. None of this runs in
 // the page.
-import ./cost {
-  Cloth, Share, Tariff, a_smaller_part_costs_no_more, full_share, unrepaid, whole_price,
-}
+import ./cost { Cloth, Share, Tariff, full_share, unrepaid, whole_price }
+import ./cost_proofs { a_smaller_part_costs_no_more }
 import ./life { Loss, Uses, Washes, expected_uses, max_washes, million, total_loss, uses_left }
 
 // A sheet makes `uses` trips at `loss`, and `fewer` at the next rate up. Either its losses were

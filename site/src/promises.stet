@@ -1,5 +1,6 @@
 // The promises about the ranking and the order as a whole. Nothing here runs.
-import ./cost { Cloth, Tariff, a_dozen_costs_the_same }
+import ./cost { Cloth, Tariff }
+import ./cost_proofs { a_dozen_costs_the_same }
 import ./doublings { a_dearer_cost_has_more_doublings }
 import ./hotel { Hotel }
 import ./hotels { Hotels }
