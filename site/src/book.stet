@@ -151,13 +151,13 @@ pub fn Book.set_lot(edit self, thread: Thread, lot: Lot) {
 pub fn Book.enter_case_size(edit self, thread: Thread, text: Str) {
   claim @has_settings_of(old self)
   claim @comparison.sheets == (old @comparison.sheets).map(sheet => if sheet.thread == thread {
-    Sheet { ..sheet, case_size: case_scale.read(text, @units.currency) }
+    Sheet { ..sheet, case_size: case_scale.read(text) }
   } else {
     sheet
   })
 
   at = @find(thread) else return
-  @comparison.sheets[at].case_size = case_scale.read(text, @units.currency)
+  @comparison.sheets[at].case_size = case_scale.read(text)
 }
 
 pub fn Book.set_priorities(edit self, priorities: Priorities) {

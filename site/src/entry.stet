@@ -8,30 +8,28 @@ import ./order { max_weeks }
 import ./sheet { Sheet, max_case_size, top_mark }
 import ./units { Currency }
 
-// What a field takes: from `least` to `most` small units, typed with up to `places` decimal places.
-// Money may begin with the sign of the book's currency, and a percentage may end with its own.
-pub data Scale {
-  places: Size,
-  least: Int = 1,
-  most: Int,
-  is_money: Bool = false,
-  is_percentage: Bool = false,
-  has_thousands: Bool = false,
-}
+// What may be typed besides a number's digits and its decimal point.
+pub type Notation =
+  | plain
+  | money(Currency)  // It may begin with that currency's sign.
+  | percentage       // It may end with a %.
+  | thousands        // It's whole, and commas may set off its thousands.
 
-pub fn Scale.read(self, text: Str, currency: Currency) -> Int? {
+// What a field takes: from `least` to `most` small units, typed with up to `places` decimal places.
+pub data Scale { places: Size, least: Int = 1, most: Int, notation: Notation = :plain }
+
+pub fn Scale.read(self, text: Str) -> Int? {
   claim if result is some(units) { @least <= units <= @most }
 
-  trimmed = unicode.trim(text)
-  number = if @is_money and trimmed.strip_prefix(currency.sign) is some(rest) {
-    unicode.trim(rest)
-  } else if @is_percentage and trimmed.strip_suffix("%") is some(rest) {
-    unicode.trim(rest)
-  } else {
-    trimmed
+  typed = unicode.trim(text)
+  units = try match @notation {
+    :plain => read_decimal(typed, @places)
+    :money(currency) =>
+      read_decimal(unicode.trim(typed.strip_prefix(currency.sign) else typed), @places)
+    :percentage => read_decimal(unicode.trim(typed.strip_suffix("%") else typed), @places)
+    :thousands => read_thousands(typed)
   }
 
-  units = try (if @has_thousands { read_thousands(number) } else { read_decimal(number, @places) })
   if @least <= units <= @most { units } else { none }
 }
 
@@ -65,31 +63,40 @@ pub fn Scale.write(self, units: Int) -> Text {
 }
 
 // Says what to enter in place of text that was refused.
-pub fn Scale.advice(self, text: Str, currency: Currency) -> Text {
-  if @is_money and has_foreign_sign(text, currency) {
-    return "Your figures aren’t converted, so enter this one in {currency.name}."
-  }
-
+pub fn Scale.advice(self, text: Str) -> Text {
   range = "from {@write(@least)} to {@write(@most)}"
-  if @has_thousands {
-    return "Enter a whole number {range}, written like 1200 or 1,200."
+  match @notation {
+    :money(currency) if has_foreign_sign(text, currency) =>
+      "Your figures aren’t converted, so enter this one in {currency.name}."
+    :thousands => "Enter a whole number {range}, written like 1200 or 1,200."
+    _ if @places == 0 => "Enter a whole number {range}."
+    else => "Enter a number {range}, with up to {@places} decimals."
   }
-
-  if @places == 0 { return "Enter a whole number {range}." }
-  "Enter a number {range}, with up to {@places} decimals."
 }
 
-pub const rate_scale = Scale { places: 3, most: max_rate, is_money: true }
-pub const share_scale = Scale { places: 0, least: 0, most: full_share, is_percentage: true }
+pub fn rate_scale(currency: Currency) -> Scale {
+  Scale { places: 3, most: max_rate, notation: :money(currency) }
+}
+
+pub const share_scale = Scale { places: 0, least: 0, most: full_share, notation: :percentage }
 pub const case_scale = Scale { places: 0, most: max_case_size }
 pub const weeks_scale = Scale { places: 0, most: max_weeks }
 
-pub table Figure | label: Str        | scale: Scale {
-  price          | "Price"           | Scale { places: 2, most: max_price, is_money: true }
-  weight         | "Weight"          | Scale { places: 3, most: max_weight }
-  washes         | "Washes survived" | Scale { places: 0, most: max_washes }
-  feel           | "Feel"            | Scale { places: 0, most: top_mark }
-  ironing        | "Ease of ironing" | Scale { places: 0, most: top_mark }
+pub table Figure | label: Str {
+  price          | "Price"
+  weight         | "Weight"
+  washes         | "Washes survived"
+  feel           | "Feel"
+  ironing        | "Ease of ironing"
+}
+
+pub fn Figure.scale(self, currency: Currency) -> Scale {
+  match self {
+    :price => Scale { places: 2, most: max_price, notation: :money(currency) }
+    :weight => Scale { places: 3, most: max_weight }
+    :washes => Scale { places: 0, most: max_washes }
+    :feel | :ironing => Scale { places: 0, most: top_mark }
+  }
 }
 
 pub fn Figure.get(self, sheet: Sheet) -> Int? {
@@ -110,7 +117,7 @@ pub spec fn Figure.was_entered(
   before: Sheet,
   after: Sheet,
 ) -> Bool {
-  units = @scale.read(text, currency)
+  units = @scale(currency).read(text)
   after.thread == before.thread
     and after.name == before.name
     and after.lot == before.lot
@@ -126,9 +133,9 @@ pub spec fn Figure.was_entered(
 // its field no longer shows.
 pub fn Figure.enter(self, edit sheet: Sheet, text: Str, currency: Currency) {
   claim @was_entered(text, currency, old sheet, sheet)
-  claim @get(sheet) == @scale.read(text, currency)
+  claim @get(sheet) == @scale(currency).read(text)
 
-  units = @scale.read(text, currency)
+  units = @scale(currency).read(text)
   match self {
     :price => sheet.price = units
     :weight => sheet.weight = units
@@ -144,7 +151,7 @@ pub fn missing_figures(sheet: Sheet) -> List<Figure> {
   Figure.all.filter(figure => figure.get(sheet) is none)
 }
 
-const sent_scale = Scale { places: 0, most: max_count, has_thousands: true }
+const sent_scale = Scale { places: 0, most: max_count, notation: :thousands }
 
 pub table Count | label: Str       | scale: Scale {
   sent          | "Sheets sent"    | sent_scale

@@ -3,7 +3,6 @@ import json { Json }
 import ./entry { Count }
 import ./hotel { Hotel, Tally, max_hotels }
 import ./names { single_spaced }
-import ./units { Currency }
 
 // The page knows a hotel by its id, so no two may have the same one.
 pub type Hotels { pub readonly all: List<Hotel> }
@@ -60,8 +59,8 @@ pub fn Hotels.rename(edit self, id: Int, name: Str) {
 }
 
 // As with a sheet's figure, text that can't be read leaves the count blank.
-pub fn Hotels.enter_count(edit self, id: Int, count: Count, text: Str, currency: Currency) {
-  spec typed = count.scale.read(text, currency)
+pub fn Hotels.enter_count(edit self, id: Int, count: Count, text: Str) {
+  spec typed = count.scale.read(text)
   claim @all.size == old @all.size
   claim every at, before in old @all {
     (@all[at].id == before.id and @all[at].name == before.name)
@@ -73,7 +72,7 @@ pub fn Hotels.enter_count(edit self, id: Int, count: Count, text: Str, currency:
   claim never panics
 
   at = @find(id) else return
-  number = count.scale.read(text, currency)
+  number = count.scale.read(text)
   match count {
     :sent => @all[at].sent = number
     :missing => @all[at].missing = number

@@ -72,7 +72,7 @@ pub fn remove(thread: Thread) -> (Sheet, Size)? { @saved_book.change(it => it.re
 pub fn rename_hotel(id: Int, name: Str) { @saved_book.change(it => it.hotels.rename(id, name)) }
 
 pub fn enter_count(id: Int, count: Count, text: Str) {
-  @saved_book.change(it => it.hotels.enter_count(id, count, text, it.units.currency))
+  @saved_book.change(it => it.hotels.enter_count(id, count, text))
 }
 
 pub fn insert_hotel(hotel: Hotel, at: Size? = none) -> Int? {

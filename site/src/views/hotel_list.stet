@@ -78,7 +78,6 @@ view CountField(line: Line, count: Count) {
     full_label="{count.label}, {line.title}"
     scale={count.scale}
     units={count.get(line.hotel)}
-    currency={state.currency}
     on.type={state.enter_count(line.hotel.id, count, value)}
   />
 }

@@ -105,7 +105,6 @@ view Rates() {
       label="Hotels repay"
       scale={share_scale}
       units={@tariff.share}
-      currency={state.currency}
       suffix="% of a lost sheet’s price"
       on.set={state.set_tariff(Tariff { ..@tariff, share: value })}
     />
@@ -116,9 +115,8 @@ view Rates() {
 view RateField(label: Str, rate: Rate, on.set: Rate) {
   <RequiredField
     label={label}
-    scale={rate_scale}
+    scale={rate_scale(state.currency)}
     units={rate}
-    currency={state.currency}
     suffix="per {state.book.units.weight.name}"
     on.set={on.set(value)}
   />

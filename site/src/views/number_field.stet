@@ -1,5 +1,4 @@
 import ../entry { Scale }
-import ../units { Currency }
 import ./text_field { TextField }
 
 // Text as it was typed, and what it was read as then.
@@ -13,7 +12,6 @@ pub view NumberField(
   full_label: Str,
   scale: Scale,
   units: Int?,
-  currency: Currency,
   suffix: Str = "",
   is_required: Bool = false,
   blank_means: Str? = none,
@@ -26,19 +24,19 @@ pub view NumberField(
 
   // A change of currency can make a draft read differently, though the figure stays as it was. The
   // field then goes back to showing the figure.
-  live text = if @draft is some(draft) and scale.read(draft.text, currency) == draft.units {
+  live text = if @draft is some(draft) and scale.read(draft.text) == draft.units {
     draft.text
   } else {
     units.map(it => scale.write(it)) else ""
   }
 
-  live is_invalid = (is_required or not @text.is_blank()) and scale.read(@text, currency) is none
+  live is_invalid = (is_required or not @text.is_blank()) and scale.read(@text) is none
 
   <div class="field">
     <label class.blank={@text.is_blank() and blank_means is none}>
       <span class="label">{label}</span>
       <span class="unit">
-        if scale.is_money { {currency.sign} }
+        if scale.notation is :money(currency) { {currency.sign} }
       </span>
       <TextField
         class="figure"
@@ -48,7 +46,7 @@ pub view NumberField(
         placeholder={blank_means else "?"}
         text={@text}
         on.type={
-          @draft = Draft { text: value, units: scale.read(value, currency) }
+          @draft = Draft { text: value, units: scale.read(value) }
           on.type(value)
         }
         on.restore={on.finish()}
@@ -60,7 +58,7 @@ pub view NumberField(
     children()
     if @is_invalid {
       <p role="alert">
-        {scale.advice(@text, currency)}
+        {scale.advice(@text)}
         if is_required and units is some(kept) { " Until then, it stays at {scale.write(kept)}." }
         if blank_means is some(meaning) { " Until then, it’s {meaning}." }
       </p>
@@ -71,20 +69,13 @@ pub view NumberField(
 // A number that can't be missing. It counts at each key, since a reload or a finger on the slider
 // never finishes the edit. Text that's refused brings back the number from before the edit.
 // Otherwise "150" would leave behind the 15 that was typed on the way.
-pub view RequiredField(
-  label: Str,
-  scale: Scale,
-  units: Int,
-  currency: Currency,
-  suffix: Str,
-  on.set: Int,
-) {
+pub view RequiredField(label: Str, scale: Scale, units: Int, suffix: Str, on.set: Int) {
   var before_edit: Int? = none
 
   fn enter(text: Str) {
     fallback = @before_edit else units
     @before_edit = fallback
-    on.set(scale.read(text, currency) else fallback)
+    on.set(scale.read(text) else fallback)
   }
 
   <NumberField
@@ -92,7 +83,6 @@ pub view RequiredField(
     full_label={label}
     scale={scale}
     units={units}
-    currency={currency}
     suffix={suffix}
     is_required={true}
     on.type={enter(value)}

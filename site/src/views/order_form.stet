@@ -106,7 +106,6 @@ view WeeksField(label: Str, weeks: Int, on.set: Int) {
     label={label}
     scale={weeks_scale}
     units={weeks}
-    currency={state.currency}
     suffix={if weeks == 1 { "week" } else { "weeks" }}
     on.set={on.set(value)}
   />

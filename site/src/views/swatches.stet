@@ -54,9 +54,8 @@ view Swatch(sheet: Sheet, title: Str) {
       <NumberField
         label={figure.label}
         full_label="{figure.label}, {title}"
-        scale={figure.scale}
+        scale={figure.scale(state.currency)}
         units={figure.get(sheet)}
-        currency={state.currency}
         suffix={suffix(figure, state.book.units.weight)}
         on.type={state.enter_figure(sheet.thread, figure, value)}
       >
@@ -68,7 +67,6 @@ view Swatch(sheet: Sheet, title: Str) {
       full_label="Sheets in a case, {title}"
       scale={case_scale}
       units={sheet.case_size}
-      currency={state.currency}
       blank_means="sold singly"
       on.type={state.enter_case_size(sheet.thread, value)}
     />
