@@ -4,9 +4,9 @@ import extra/data_table
 import ../display
 import ../entry { Count }
 import ../hotel { Hotel, max_hotels }
-import ../state { slider_end }
+import ../state
 import ./hotel_buttons { AddHotel, RemoveHotel }
-import ./loss_button { LossButton }
+import ./loss_button { CountedRate, SliderLimit }
 import ./number_field { NumberField }
 import ./text_field { TextField }
 
@@ -84,7 +84,7 @@ view CountField(line: Line, count: Count) {
 
 view HotelLoss(line: Line) {
   if line.hotel.tally() is some(tally) {
-    <LossButton rate={tally.loss()} name={line.title}/>
+    <CountedRate rate={tally.loss()} name={line.title}/>
   } else {
     <span class="loss gap">"Incomplete"</span>
   }
@@ -121,9 +121,9 @@ view Overall() {
   <p class="overall">
     if state.overall is some(tally) {
       "Your overall rate is "
-      <LossButton rate={tally.loss()} name="your overall rate"/>
+      <CountedRate rate={tally.loss()} name="your overall rate"/>
       ", with {tally.missing.with_commas()} missing of {tally.sent.with_commas()} sent."
-      if tally.loss() > slider_end { " The slider stops at {display.percent(slider_end)}." }
+      <SliderLimit rates={[tally.loss()]}/>
     } else {
       "Your overall rate needs a hotel’s counts."
     }

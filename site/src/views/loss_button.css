@@ -1,9 +1,5 @@
-/* The padding makes room for a finger, and the margin takes it back from the line. */
 button.loss {
   display: inline;
-  margin: -0.2rem -0.1rem;
-  padding: 0.2rem;
-  border-radius: var(--radius);
   color: var(--pen);
   font: inherit;
   font-weight: bold;
@@ -14,3 +10,6 @@ button.loss {
 
 button.loss:hover { text-decoration-style: solid }
 button.loss[aria-current="true"] { background: var(--shade) }
+
+/* The padding makes room for a finger, and the margin takes it back from the line. */
+button.padded { margin: -0.2rem -0.1rem; padding: 0.2rem; border-radius: var(--radius) }

@@ -5,9 +5,9 @@ import ../entry { weeks_scale }
 import ../life { Loss }
 import ../order { SheetOrder, orders_for }
 import ../standings { Standing }
-import ../state { slider_end }
+import ../state
 import ../verdict
-import ./loss_button { LossButton }
+import ./loss_button { CountedRate, SliderLimit }
 import ./number_field { RequiredField }
 
 // Past this many, the hotels that an order leaves out are only counted.
@@ -95,9 +95,9 @@ view Mismatch(overall: Loss, has_warned: Bool) {
   <p class="mismatch" class.short={overall > state.loss}>
     if overall > state.loss and not has_warned { <Warning/> }
     "The slider is at {display.percent(state.loss)}, but your overall rate is "
-    <LossButton rate={overall} name="order at your overall rate"/>
+    <CountedRate rate={overall} name="order at your overall rate"/>
     "."
-    if overall > slider_end { " The slider stops at {display.percent(slider_end)}." }
+    <SliderLimit rates={[overall]}/>
   </p>
 }
 

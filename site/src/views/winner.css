@@ -16,18 +16,6 @@ h2 { font-size: 2.4rem; font-weight: normal; line-height: 1.15 }
 .outlook { font-size: 1.125rem }
 .premium { color: var(--muted-foreground); font-size: 0.95rem; font-style: italic }
 
-.rate {
-  display: inline;
-  color: var(--pen);
-  font: inherit;
-  font-weight: bold;
-  text-decoration: underline dashed 1px;
-  text-underline-offset: 0.2em;
-  cursor: pointer;
-}
-
-.rate:hover { text-decoration-style: solid }
-
 @media (max-width: 70rem) {
   .winner { grid-template: "cuttings heading" auto "reasons reasons" 1fr / 4rem minmax(0, 1fr); gap: 0.7rem 1rem }
   .cuttings { height: 4.5rem }

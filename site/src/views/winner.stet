@@ -1,9 +1,10 @@
 // The sheet to buy, and how safe its lead is.
 import ../display
 import ../standings { Standing }
-import ../state { SliderLoss, slider_end }
+import ../state
 import ../verdict
 import ./cutting { Cutting }
+import ./loss_button { HandoverRate, SliderLimit }
 
 pub view Winner() {
   <div class="winner">
@@ -53,27 +54,15 @@ view NoWinner() {
 
 view Outlook(leader: Standing, subject: Str) {
   live phrases = verdict.outlook(state.forecast, state.loss, leader.at, subject)
-
-  // The button is about to be rewritten, so the slider takes over the focus.
-  fn try_rate(rate: SliderLoss) {
-    state.set_loss(rate)
-    Window.focus("loss")
-  }
+  live rates = @phrases.filter_map(phrase => if phrase is :rate(rate) { some(rate) } else { none })
 
   <p class="outlook">
     for i, phrase in @phrases key i {
       match phrase {
         :words(text) => "{text}"
-        :rate(rate) if rate <= slider_end => {
-          <button class="plain rate" data-tip="Try this loss rate" on.click={try_rate(rate)}>
-            {display.percent(rate)}
-          </button>
-        }
-        :rate(rate) => <strong>{display.percent(rate)}</strong>
+        :rate(rate) => <HandoverRate rate={rate}/>
       }
     }
-    if @phrases.any(phrase => phrase is :rate(rate) and rate > slider_end) {
-      " The slider stops at {display.percent(slider_end)}."
-    }
+    <SliderLimit rates={@rates}/>
   </p>
 }

@@ -43,7 +43,7 @@ test "a sheet with a gap at the front of the book leaves the same verdict as no 
   tab.click("Remove Heritage Twill")
   expect tab.texts(verdict) == with_a_gap
   expect tab.texts(css(".ribbon li")) == ["Harbor Percale", "Everyday Muslin"]
-  expect tab.count(css(".outlook .rate")) == 1
+  expect tab.count(css(".outlook button")) == 1
 }
 
 test "each of two tied winners has its own cutting, ticket, row and limit" {
