@@ -20,7 +20,6 @@ fn orders_of(standings: [Standing]) -> List<SheetOrder> {
 
 pub view OrderForm() {
   live lines = orders_of(state.standings)
-  live left_out = if @lines.is_empty() { [] } else { state.hotels.left_out() }
 
   <header class="leaf-heading">
     <h2>"The order"</h2>
@@ -46,10 +45,7 @@ pub view OrderForm() {
   </div>
   <div class="slip" tabindex="-1">
     <Recommendation/>
-    if not @left_out.is_empty() { <LeftOut positions={@left_out}/> }
-    if state.overall is some(tally) and tally.loss() != state.loss {
-      <Mismatch overall={tally.loss()} has_warned={not @left_out.is_empty()}/>
-    }
+    <Caveats has_orders={not @lines.is_empty()}/>
   </div>
   <EveryOrder lines={@lines}/>
 }
@@ -74,6 +70,23 @@ fn what_is_lacking() -> List<Text> {
   lacking
 }
 
+// An order can fall short for two reasons: it leaves hotels out, or the slider is below the overall
+// rate. Only the first that applies begins with the warning, so that it's never said twice.
+view Caveats(has_orders: Bool) {
+  live left_out = if has_orders { state.hotels.left_out() } else { [] }
+
+  if not @left_out.is_empty() {
+    <p class="short"><Warning/><LeftOut positions={@left_out}/></p>
+  }
+  if state.overall?.loss() is some(overall) and overall != state.loss {
+    is_slider_low = state.loss < overall
+    <p class="mismatch" class.short={is_slider_low}>
+      if is_slider_low and @left_out.is_empty() { <Warning/> }
+      <Mismatch overall={overall}/>
+    </p>
+  }
+}
+
 view Warning() {
   <strong>"The order may fall short. "</strong>
 }
@@ -85,20 +98,14 @@ view LeftOut(positions: [Size]) {
     display.series(positions.map(at => state.hotels.title(at)))
   }
 
-  <p class="short">
-    <Warning/>
-    "It leaves out {@hotels}, which {if positions.size == 1 { "is" } else { "are" }} incomplete."
-  </p>
+  "It leaves out {@hotels}, which {if positions.size == 1 { "is" } else { "are" }} incomplete."
 }
 
-view Mismatch(overall: Loss, has_warned: Bool) {
-  <p class="mismatch" class.short={overall > state.loss}>
-    if overall > state.loss and not has_warned { <Warning/> }
-    "The slider is at {display.percent(state.loss)}, but your overall rate is "
-    <CountedRate rate={overall} name="order at your overall rate"/>
-    "."
-    <SliderLimit rates={[overall]}/>
-  </p>
+view Mismatch(overall: Loss) {
+  "The slider is at {display.percent(state.loss)}, but your overall rate is "
+  <CountedRate rate={overall} name="order at your overall rate"/>
+  "."
+  <SliderLimit rates={[overall]}/>
 }
 
 view WeeksField(label: Str, weeks: Int, on.set: Int) {
