@@ -1,8 +1,8 @@
 // The buttons that add hotels to the list and take them out.
 import icons { Icon }
-import widgets/toasts
 import ../hotel { Hotel, max_hotels }
 import ../state
+import ./removal { offer_undo }
 
 pub view AddHotel() {
   fn add() {
@@ -20,15 +20,8 @@ action remove(id: Int, title: Text) {
   overlap if running
 
   (hotel, at) = state.remove_hotel(id) else return
-  if not await toasts.show_with_button("{title} was removed.", "Undo") { return }
-
-  // The offer stays open while the owner makes room, or she would lose the hotel's counts.
-  notice = "The list is full. Remove a hotel to make room for {title}."
-  while state.insert_hotel(hotel, at: at) is none {
-    if not await toasts.show_with_button(notice, "Put it back", kind: :warning, duration: 0s) {
-      return
-    }
-  }
+  no_room = "The list is full. Remove a hotel to make room for {title}."
+  await offer_undo(title, no_room, () => state.insert_hotel(hotel, at: at) is not none)
 }
 
 pub view RemoveHotel(id: Int, title: Str) {

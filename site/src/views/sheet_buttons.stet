@@ -1,9 +1,9 @@
 // The buttons that add sheets to the book and take them out.
 import icons { Icon }
 import widgets/dialog
-import widgets/toasts
 import ../sheet { Sheet, Thread }
 import ../state
+import ./removal { offer_undo }
 
 pub view AddSheet() {
   fn add() {
@@ -16,21 +16,12 @@ pub view AddSheet() {
   }
 }
 
-// The notices use the title that the sheet had in the book, so that they say which one went.
 action remove(thread: Thread, title: Text) {
   overlap if running
 
   (sheet, at) = state.remove(thread) else return
-  wants_it_back = await toasts.show_with_button("{title} was removed.", "Undo")
-  if wants_it_back and not state.insert(sheet, at: at) { await offer_again(sheet, at, title) }
-}
-
-// The offer stays open while the owner makes room, or she would lose the sheet's figures.
-fn offer_again(sheet: Sheet, at: Size, title: Str) {
-  notice = "The book is full. Remove a sheet to make room for {title}."
-  while await toasts.show_with_button(notice, "Put it back", kind: :warning, duration: 0s) {
-    if state.insert(sheet, at: at) { return }
-  }
+  no_room = "The book is full. Remove a sheet to make room for {title}."
+  await offer_undo(title, no_room, () => state.insert(sheet, at: at))
 }
 
 pub view RemoveSheet(thread: Thread, title: Str) {
