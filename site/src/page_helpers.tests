@@ -3,6 +3,12 @@ import test_tabs { BrowserTab, css }
 
 pub const loss_slider = "Sheets that vanish on each trip"
 
+pub const sample_titles: List<Text> =
+  ["Heritage Twill", "Harbor Percale", "Everyday Muslin", "Regent Sateen"]
+
+// Returns the sheets' titles, in the order they were entered.
+pub fn titles(tab: BrowserTab) -> List<Text> { tab.texts(css(".race .title")) }
+
 // Returns a table's cells, row by row. `table` is its selector, such as ".ledger".
 pub fn cells_of(tab: BrowserTab, table: Str) -> List<List<Text>> {
   cells = tab.texts(css("{table} tbody td"))

@@ -1,4 +1,5 @@
 import test_tabs { css, open_tab }
+import ../page_helpers { sample_titles, titles }
 
 with test_tabs
 
@@ -17,6 +18,5 @@ test "a sheet and a hotel that are removed each have their own notice and Undo" 
   expect tab.has_text(order, "Order 56 cases of Heritage Twill")
   expect tab.is_visible(percale) and not tab.is_visible(lodge)
   tab.click("Undo")
-  expect tab.texts(css(".race .title"))
-    == ["Heritage Twill", "Harbor Percale", "Everyday Muslin", "Regent Sateen"]
+  expect titles(tab) == sample_titles
 }

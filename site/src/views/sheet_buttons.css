@@ -9,7 +9,6 @@
 
 .add:hover { background: var(--shade); color: var(--foreground) }
 .remove { position: absolute; top: 0.6rem; right: 0.4rem; border-radius: 50%; background: var(--paper); box-shadow: 0 1px 2px #0007; color: var(--muted-foreground) }
-.start-over { display: flex; flex-wrap: wrap; margin-inline-start: auto }
 
 @media print {
   button { display: none }

@@ -9,7 +9,8 @@ import ../state
 import ../units { WeightUnit }
 import ./cutting { Cutting }
 import ./number_field { NumberField }
-import ./sheet_buttons { AddSheet, RemoveSheet, StartOver }
+import ./sheet_buttons { AddSheet, RemoveSheet }
+import ./start_over { StartOver }
 import ./text_field { TextField }
 
 pub view Swatches() {

@@ -1,4 +1,5 @@
 import test_tabs { css, open_tab }
+import ../page_helpers { sample_titles }
 
 with test_tabs
 
@@ -45,9 +46,8 @@ test "clearing any one of the winner's figures takes its win away" {
 test "each field changes its own figure of its own sheet, and no other" {
   set_time_limit(120s)
 
-  titles = ["Heritage Twill", "Harbor Percale", "Everyday Muslin", "Regent Sateen"]
   labels = ["Price", "Weight", "Washes survived", "Feel", "Ease of ironing"]
-  fields = titles.flat_map(title => labels.map(label => "{label}, {title}"))
+  fields = sample_titles.flat_map(title => labels.map(label => "{label}, {title}"))
   tab = open_tab("/")
   var expected = fields.map(field => tab.value(field))
   for at, field in fields {
@@ -146,8 +146,7 @@ test "$110 a dozen is saved, and costs less than $9.17 each" {
 }
 
 test "a case's size is saved, and a sheet without one is still complete" {
-  titles = ["Heritage Twill", "Harbor Percale", "Everyday Muslin", "Regent Sateen"]
-  fields = titles.map(title => "Sheets in a case, {title}")
+  fields = sample_titles.map(title => "Sheets in a case, {title}")
   tab = open_tab("/")
   expect fields.map(field => tab.value(field)) == ["24", "36", "60", ""]
   for at, text in ["1000", "", "999"] { tab.type(fields[at], text) }
