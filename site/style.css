@@ -83,6 +83,10 @@ dialog, .toast { background: var(--paper) }
   text-transform: uppercase;
 }
 
+/* A table is drawn straight onto its leaf. Only the ledger shades the ends of a hovered row. */
+.on-paper, .on-paper :is(table, thead, tbody, tr, th, td) { background: none }
+.on-paper:not(.ledger) tr { --row-background: transparent }
+
 /* A sheet's title in a table, beside its thread. */
 .sheet { padding-inline-start: 0.6rem; border-inline-start: 4px solid var(--thread); overflow-wrap: anywhere }
 

@@ -1,4 +1,3 @@
-.hotels, .hotels :global(:is(table, thead, tbody, tr, th, td)) { --row-background: transparent; background: none }
 .hotels :global(td) { vertical-align: baseline; white-space: normal }
 .hotels :global(th:first-child) { width: 22% }
 

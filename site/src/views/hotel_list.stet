@@ -43,7 +43,7 @@ pub view HotelList() {
     table={@table}
     label="Your hotels’ counts"
     empty="No hotel is listed yet."
-    class="hotels in-pane"
+    class="hotels on-paper in-pane"
     tabindex="-1"
     key={state.edition}
   >

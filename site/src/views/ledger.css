@@ -4,7 +4,5 @@
 .rates :global(.unit) { white-space: normal }
 .rates :global(input) { flex-shrink: 0 }
 
-.ledger, .ledger :global(:is(table, thead, tbody, tr, th, td)) { background: none }
-
 /* A seventh column needs more room, so the rows become cards sooner, and headings may wrap. */
 .ledger.in-pane :global(th button) { height: auto; white-space: normal; text-align: end }

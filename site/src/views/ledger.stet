@@ -70,7 +70,7 @@ pub view Ledger() {
     table={@table}
     label="The cost of 1,000 uses"
     empty="No sheet is complete yet."
-    class="ledger"
+    class="ledger on-paper"
     class.in-pane={@has_share}
   >
     view cell(row, field) {

@@ -8,8 +8,6 @@
 .recommendation { font-size: clamp(1.1rem, 4.5vw, 1.4rem) }
 .short { color: var(--destructive) }
 
-.orders, .orders :global(:is(table, thead, tbody, tr, th, td)) { --row-background: transparent; background: none }
-
 /* Billions are written smaller, so that a line still fits across the page. */
 .crowded :global(td) { font-size: clamp(0.8rem, 1.4vw, 1rem) }
 

@@ -134,7 +134,7 @@ view EveryOrder(lines: [SheetOrder]) {
   <data_table.Table
     table={@table}
     label="Each sheet’s order"
-    class="orders in-pane"
+    class="orders on-paper in-pane"
     class.crowded={@is_crowded}
   >
     view cell(line, field) {
