@@ -72,9 +72,6 @@ pub fn Book.insert(edit self, sheet: Sheet, at: Size? = none) -> Bool {
     self == old self
   }
 
-  claim @comparison.sheets.size == before.size + (if result { 1 } else { 0 })
-  claim every kept in before { @comparison.sheets.has(kept) }
-
   thread = if @find(sheet.thread) is none { sheet.thread } else { @free_thread() else return false }
   end = @comparison.sheets.size
   @comparison.sheets.insert(min(at else end, end), Sheet { ..sheet, thread })

@@ -3,8 +3,9 @@ import test_tabs { BrowserTab, css }
 
 pub const loss_slider = "Sheets that vanish on each trip"
 
-pub const sample_titles: List<Text> =
-  ["Heritage Twill", "Harbor Percale", "Everyday Muslin", "Regent Sateen"]
+pub const sample_titles: List<Text> = [
+  "Heritage Twill", "Harbor Percale", "Everyday Muslin", "Regent Sateen",
+]
 
 // Returns the sheets' titles, in the order they were entered.
 pub fn titles(tab: BrowserTab) -> List<Text> { tab.texts(css(".race .title")) }

@@ -9,7 +9,7 @@ import ./life { Loss, expected_uses, losses_shorten_life, million }
 import ./order { Demand, Order }
 import ./ranking { Comparison, Priorities, full_marks, lowest, outscores }
 import ./sheet { CaseSize, Sheet }
-import ./standings { winners_at, wins }
+import ./standings { winners_at }
 
 // Whether two sheets differ only in things that are weighted at zero.
 spec fn are_alike(a: Sheet, b: Sheet, priorities: Priorities) -> Bool {
@@ -77,6 +77,8 @@ pub proof fn a_complete_sheet_means_a_first_place(comparison: Comparison, loss: 
   require any sheet in comparison.sheets { not sheet.has_gap() }
   claim any place in comparison.places(loss) { place == 1 }
 
+  // Scores can go below zero, but the cheapest sheet's can't, since it has full marks for cost. So
+  // the −1 that stands in for a missing score is never the highest.
   spec scores = comparison.scores(loss)
   spec totals = scores.map(score => score?.total() else -1)
   spec best = totals.find(totals.max() else -1) else 0

@@ -17,7 +17,9 @@ pub const full_marks = 2 * one_doubling
 
 pub type Points = Int where 0 <= it <= top_priority * full_marks
 
-// Cost can score below zero. No cost can reach this lower limit, which only keeps sums in range.
+// Cost can score below zero. Two costs are under 31 doublings apart (see `doublings`), and each one
+// takes off half of full marks, so a step of priority earns more than 1 − 31 ÷ 2 = −14.5 times full
+// marks. The 15 rounds that off. It's never reached, and only keeps sums in range.
 pub type CostPoints = Int where -15 * top_priority * full_marks <= it <= top_priority * full_marks
 pub data Score { cost: CostPoints, feel: Points, ironing: Points }
 

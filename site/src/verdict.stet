@@ -26,27 +26,22 @@ pub fn outlook(forecast: Forecast, loss: Loss, at: Size, subject: Str) -> List<P
   }
 
   comparison = forecast.comparison
+  gives_way = "{subject} would give up first place"
   match (forecast.as_losses_rise(at, loss), forecast.as_losses_fall(at, loss)) {
     (some(higher), some(lower)) => [
-      :words(
-        "{subject} would give up first place to {heirs(comparison, higher)} if losses rose to "
-      ),
+      :words("{gives_way} to {heirs(comparison, higher)} if losses rose to "),
       :rate(higher),
       :words(", or to {heirs(comparison, lower)} if they fell to "),
       :rate(lower),
       :words("."),
     ]
     (some(higher), none) => [
-      :words(
-        "{subject} would give up first place to {heirs(comparison, higher)} if losses rose to "
-      ),
+      :words("{gives_way} to {heirs(comparison, higher)} if losses rose to "),
       :rate(higher),
       :words(" a trip."),
     ]
     (none, some(lower)) => [
-      :words(
-        "{subject} would give up first place to {heirs(comparison, lower)} if losses fell to "
-      ),
+      :words("{gives_way} to {heirs(comparison, lower)} if losses fell to "),
       :rate(lower),
       :words(", but keeps it however high they go."),
     ]
