@@ -5,6 +5,7 @@ import ./page_helpers { cells_of, lines_of, loss_slider }
 
 with test_tabs
 
+// This is README.md's example.
 test "a share and a hotel's count carry through to the scores, the ledger and the order" {
   tab = open_tab("/")
   tab.type("Hotels repay", "40")
